@@ -1,0 +1,22 @@
+# Notes
+
+## Open questions about the spec
+
+- **May a lot ever lie at the same position in two adjacent rows?** The spec says "No lot fills more
+  than the stated number of consecutive tiles in a row, or the same position in adjacent rows". We
+  read that as never, since such a plan also meets the looser reading (no more than the stated
+  number down a column). The price is that no lot can cover much over half the floor, so a job such
+  as 7 boxes of one lot and 3 of another is refused.
+- **What of boxes that the floor doesn't need?** "Every box is pulled exactly once", so they are in
+  the sequence too. They come last, marked as spares.
+
+## Rules that must always hold
+
+1. Every place on my floor gets one tile, and I'm never told to lay more of a lot than I have.
+2. Every box is pulled exactly once.
+3. I'm never told to lay a tile from a box that isn't open yet.
+4. No lot fills more consecutive tiles in a row than I allowed, or the same position in two adjacent
+   rows.
+5. In any run of rows, each lot's count is within one box of its share.
+6. What I paste to my helper lists the same boxes, in the same order, as my printed plan.
+7. I'm told that my job is impossible only if it is.
