@@ -1,0 +1,41 @@
+const room = Room { rows: 4, tiles_per_row: 5, max_run: 2 }
+
+fn job_with(lots: [Str]) -> Job { Job(room, lots.map(lot => parse_lot(lot))) }
+
+test "a lot is a name, its boxes and the tiles in each" {
+  expect parse_lot("A:4x10") == Lot { name: "A", boxes: 4, tiles_per_box: 10 }
+  expect parse_lot("27:x-é:1x1") == Lot { name: "27:x-é", boxes: 1, tiles_per_box: 1 }
+}
+
+test "a lot in another form is refused" {
+  expect parse_lot(each("", "A", "4x10", "A:4", "A:4:10")) fails :malformed_lot(_)
+}
+
+test "a count that isn't a whole number in range is refused" {
+  count = each("", "0", "-1", "+1", "1.5", " 1", "1000000001", "99999999999999999999999")
+  expect parse_lot(each("A:{count}x10", "A:4x{count}")) fails :bad_count(_)
+}
+
+test "a name that would garble the map or the message is refused" {
+  name = each("", "a b", "a\nb", "\u{1b}[2J", "a\u{a0}b", "a\u{200b}", "\u{202e}ab")
+  expect parse_lot("{name}:4x10") fails :bad_name(_)
+}
+
+test "two lots can't share a name, even in different cases" {
+  expect job_with(["A:1x10", "B:1x10", each("A:2x5", "a:2x5")]) fails :repeated_name(_)
+}
+
+test "the boxes have to cover the room" {
+  expect job_with(["A:1x10", "B:2x5"]).stock == 20
+  expect job_with(["A:1x10", "B:3x3"]) fails :too_few_tiles(20, 19)
+  expect job_with([]) fails :too_few_tiles(20, 0)
+}
+
+test "huge numbers are refused, and don't overflow" {
+  expect job_with(["A:1x999999999", "B:1x1"]).stock == max_tiles
+  expect job_with(["A:1x999999999", "B:1x2"]) fails :too_many_tiles
+  expect job_with(["A:1000000000x1000000000"]) fails :too_many_tiles
+
+  huge = Room { rows: max_tiles, tiles_per_row: max_tiles, max_run: 1 }
+  expect Job(huge, [parse_lot("A:1x1")]) fails :too_few_tiles(_, 1)
+}

@@ -1,0 +1,33 @@
+import cli
+import io
+import system
+import ./job { Count, Job, Room }
+
+// Plans how to blend tile dye lots across a floor, and the order in which to pull the boxes.
+//
+// Give each LOT as NAME:BOXESxTILES. A:4x10 is lot A, with 4 boxes of 10 tiles.
+data Options {
+  rows: Count,           // rows in the room
+  tiles_per_row: Count,  // tiles in each row
+  max_run: Count,        // the most consecutive tiles that one lot may fill in a row
+  lots: Lots,
+}
+
+type Lots = List<Text> where it.size > 0
+
+Options is cli.Cli { lots as "LOT" }
+
+fn read_job(options: Options) -> Job {
+  Options { rows, tiles_per_row, max_run, lots } = options
+  Job(Room { rows, tiles_per_row, max_run }, lots.map(lot => job.parse_lot(lot)))
+}
+
+fn complain(exit_code: u8, message: Str) -> u8 {
+  io.report(exit_code, "dyelot: {system.unquoted_line(message)}")
+}
+
+fn main() -> u8 {
+  options = cli.read<Options>("dyelot") catch e { return cli.report(e) }
+  _ = read_job(options) catch e { return complain(2, e.message()) }
+  0
+}

@@ -1,0 +1,29 @@
+// These tests run the real main on a simulated machine.
+import server/scenarios { CommandResult, run_command }
+
+const room = "--rows 4 --tiles-per-row 6 --max-run 2"
+
+fn with_tool(scene: fn()) { scenarios.run(main, autostart: false, scene) }
+
+fn failure(exit_code: Int, message: Str) -> CommandResult {
+  CommandResult { exit_code, stderr: "dyelot: {message}\n" }
+}
+
+test "a mistake in the job is explained, and exits with 2" with scenarios {
+  with_tool(() => {
+    expect run_command("{room} A:2x6 B")
+      == failure(2, "\"B\" isn't a lot: write NAME:BOXESxTILES, as in A:4x10")
+    expect run_command("{room} A:2x6 A:2x6") == failure(2, "lot A is given twice")
+    expect run_command("{room} A:2x6 B:1x6")
+      == failure(2, "the room needs 24 tiles, but the boxes hold only 18")
+    expect run_command(room).exit_code == 2
+    expect run_command("--rows 0 --tiles-per-row 6 --max-run 2 A:2x6 B:2x6").exit_code == 2
+    expect run_command("--rows 4 --tiles-per-row 6 A:2x6 B:2x6").exit_code == 2
+  })
+}
+
+test "the help says how to give a lot" with scenarios {
+  with_tool(() => {
+    expect run_command("--help").stdout.contains("NAME:BOXESxTILES")
+  })
+}
