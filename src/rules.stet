@@ -1,0 +1,150 @@
+// What makes a layout good, in the spec's words, and a quick check that's proved to agree.
+//
+// A layout lists the lot of each tile in the order of laying: row by row, from left to right.
+import ./job { Job, Lot, LotId, Room }
+
+// Every place gets one tile from a lot of this job, and no lot gives more than its boxes hold.
+pub spec fn covers_floor(job: Job, layout: [LotId]) -> Bool {
+  layout.size == job.room.rows * job.room.tiles_per_row
+    and every tile in layout { tile < job.lots.size }
+    and every id, lot in job.lots { tiles_of(id, layout) <= lot.boxes * lot.tiles_per_box }
+}
+
+// Wherever a row has space for a run that's one too long, some tile of it is from another lot.
+pub spec fn has_no_long_run(room: Room, layout: [LotId]) -> Bool {
+  every last in 0..layout.size {
+    if last % room.tiles_per_row >= room.max_run {
+      any other in last - room.max_run..last { layout[other] != layout[last] }
+    }
+  }
+}
+
+// No lot fills the same position in adjacent rows.
+pub spec fn has_no_stack(room: Room, layout: [LotId]) -> Bool {
+  every at in room.tiles_per_row..layout.size { layout[at] != layout[at - room.tiles_per_row] }
+}
+
+// In any run of rows, each lot's count is within one box of its share.
+pub spec fn keeps_shares(job: Job, layout: [LotId]) -> Bool {
+  every id in 0..job.lots.size { keeps_share(job, layout, id) }
+}
+
+spec fn keeps_share(job: Job, layout: [LotId], id: Int) -> Bool {
+  lot = job.lots.get(id) else return false
+  every end in 0..=job.room.rows {
+    every start in 0..=end {
+      excess(job, lot, id, rows_of(job.room, layout, start, end)).abs()
+        <= lot.tiles_per_box * job.stock
+    }
+  }
+}
+
+// How far a lot's count among some tiles is above its share of them. To keep it whole, it's
+// multiplied by the stock.
+spec fn excess(job: Job, lot: Lot, id: Int, tiles: [LotId]) -> Int {
+  tiles_of(id, tiles) * job.stock - tiles.size * lot.boxes * lot.tiles_per_box
+}
+
+spec fn rows_of(room: Room, layout: [LotId], start: Int, end: Int) -> [LotId] {
+  layout.slice(start * room.tiles_per_row, end * room.tiles_per_row) else []
+}
+
+pub spec fn tiles_of(id: Int, tiles: [LotId]) -> Int { tiles.count(tile => tile == id) }
+
+pub spec fn is_blended(job: Job, layout: [LotId]) -> Bool {
+  covers_floor(job, layout)
+    and has_no_long_run(job.room, layout)
+    and has_no_stack(job.room, layout)
+    and keeps_shares(job, layout)
+}
+
+pub fn check(job: Job, layout: [LotId]) -> Bool {
+  claim if result { is_blended(job, layout) }
+
+  check_cover(job, layout)
+    and check_runs(job.room, layout)
+    and check_stacks(job.room, layout)
+    and check_shares(job, layout)
+}
+
+fn check_cover(job: Job, layout: [LotId]) -> Bool {
+  claim result == covers_floor(job, layout)
+
+  if layout.size != job.room.area() or layout.any(tile => tile >= job.lots.size) { return false }
+  for id, lot in job.lots {
+    if layout.count(tile => tile == id) > lot.tiles() { return false }
+  }
+
+  true
+}
+
+fn check_runs(room: Room, layout: [LotId]) -> Bool {
+  claim result == has_no_long_run(room, layout)
+
+  for last, tile in layout {
+    has_space = last % room.tiles_per_row >= room.max_run
+    if has_space and layout[last - room.max_run..last].all(other => other == tile) { return false }
+  }
+
+  true
+}
+
+fn check_stacks(room: Room, layout: [LotId]) -> Bool {
+  claim result == has_no_stack(room, layout)
+
+  for at in room.tiles_per_row..layout.size {
+    if layout[at] == layout[at - room.tiles_per_row] { return false }
+  }
+
+  true
+}
+
+fn check_shares(job: Job, layout: [LotId]) -> Bool {
+  require layout.size == job.room.area()
+  claim if result { keeps_shares(job, layout) }
+
+  for id in 0..job.lots.size {
+    if not check_share(job, layout, id) { return false }
+  }
+
+  true
+}
+
+// A run's excess is the difference between the running excess at its two ends. So every run is
+// within a box if the highest and the lowest running excess are.
+fn check_share(job: Job, layout: [LotId], id: LotId) -> Bool {
+  require layout.size == job.room.area(), id < job.lots.size
+  claim if result { keeps_share(job, layout, id) }
+
+  lot = job.lots[id]
+  width = job.room.tiles_per_row
+  var laid = 0, lowest = 0, highest = 0
+  for row in 0..job.room.rows {
+    invariant laid == tiles_of(id, rows_of(job.room, layout, 0, row))
+    invariant every end in 0..=row {
+      lowest <= excess(job, lot, id, rows_of(job.room, layout, 0, end)) <= highest
+    }
+
+    laid += layout[row * width..(row + 1) * width].count(tile => tile == id)
+    running = laid * job.stock - (row + 1) * width * lot.tiles()
+    lowest = min(lowest, running)
+    highest = max(highest, running)
+  }
+
+  prove every end in 0..=job.room.rows {
+    every start in 0..=end {
+      excess(job, lot, id, rows_of(job.room, layout, start, end)).abs() <= highest - lowest
+    }
+  } by {
+    excess_of_run(job, lot, id, layout, start, end)
+  }
+
+  highest - lowest <= lot.tiles_per_box * job.stock
+}
+
+proof fn excess_of_run(job: Job, lot: Lot, id: Int, layout: [LotId], start: Int, end: Int) {
+  require layout.size == job.room.rows * job.room.tiles_per_row, 0 <= start <= end <= job.room.rows
+  claim excess(job, lot, id, rows_of(job.room, layout, start, end))
+    == excess(job, lot, id, rows_of(job.room, layout, 0, end))
+      - excess(job, lot, id, rows_of(job.room, layout, 0, start))
+}

@@ -1,0 +1,42 @@
+import ./helpers { job_of, layout_of, obeys_spec }
+
+test "the floor has to be covered, from the lots at hand" {
+  job = job_of(2, 2, 2, [(1, 2), (1, 2), (1, 1)])
+  expect check(job, layout_of("AB/BA"))
+  expect not check(job, layout_of(each("", "AB/B", "AB/BA/C", "AB/BD", "AC/CB")))
+}
+
+test "a run may reach the limit, and ends with its row" {
+  lots = [(1, 8), (1, 8)]
+  expect check(job_of(2, 4, 2, lots), layout_of("AABB/BBAA"))
+  expect not check(job_of(2, 4, 1, lots), layout_of("AABB/BBAA"))
+  expect not check(job_of(1, 4, 2, lots), layout_of(each("AAAB", "ABBB")))
+}
+
+test "a lot never lies under itself" {
+  job = job_of(2, 3, 3, [(1, 6), (1, 6), (1, 6)])
+  expect check(job, layout_of("ABC/BCA"))
+  expect not check(job, layout_of(each("ABC/ACB", "ABC/CBA", "ABC/BAC")))
+}
+
+test "a lot may be exactly one box from its share, and no further" {
+  lots = [(2, 1), (1, 2), (1, 2), (1, 2)]  // A's share of 4 tiles is 1, and its box is 1.
+  expect check(job_of(1, 4, 2, lots), layout_of(each("AABC", "BBCD")))
+  expect not check(job_of(1, 5, 2, lots), layout_of("BBCCD"))
+}
+
+test "the shares hold for runs in the middle of the floor too" {
+  // From the first row, A is never more than a box out. But the middle rows have none of it.
+  job = job_of(4, 3, 2, [(4, 1), (1, 4), (1, 4)])
+  expect not check(job, layout_of("AAB/BBC/CCB/AAC"))
+  expect check(job, layout_of("AAB/BBC/CAB/ACC"))
+}
+
+test "the check agrees with the model on every layout of a small floor" {
+  (rows, width) = each((1, 6), (2, 3), (3, 2), (6, 1))
+  job = job_of(rows, width, each(1, 2), each([(2, 1), (2, 1), (2, 1)], [(4, 1), (1, 3), (1, 2)]))
+  for number in 0..729 {
+    layout = List.filled_by(6, at => LotId(number / 3.pow(at) % 3))
+    expect check(job, layout) == obeys_spec(job, layout)
+  }
+}
