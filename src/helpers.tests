@@ -47,3 +47,37 @@ pub fn obeys_spec(job: Job, tiles: [LotId]) -> Bool {
 
   true
 }
+
+// Tries every way to finish the floor, and returns a good layout if there is one.
+pub fn any_good_layout(job: Job, tiles: [LotId] = []) -> List<LotId>? {
+  if not obeys_spec(job, tiles) { return none }
+  if tiles.size == job.room.rows * job.room.tiles_per_row { return copy tiles }
+  for id in 0..job.lots.size {
+    if any_good_layout(job, tiles + [id]) is some(layout) { return layout }
+  }
+
+  none
+}
+
+// Every job that covers a room of up to 12 tiles from two or three lots of a few small boxes.
+pub fn small_jobs() -> List<Job> {
+  kinds = [(1, 1), (2, 1), (3, 1), (5, 1), (7, 1), (2, 2), (4, 2), (1, 3), (2, 3), (1, 6)]
+  var stocks = List<List<(Int, Int)>>()
+  for at, first in kinds {
+    for second in kinds[at..] {
+      for rest in [kinds[..0], kinds[..1], kinds[1..2], kinds[6..7]] {
+        stocks.push([first, second] + rest)
+      }
+    }
+  }
+
+  var jobs = List<Job>()
+  for (rows, width) in [(1, 1), (1, 7), (2, 3), (3, 3), (3, 4), (4, 3), (5, 2), (8, 1), (9, 1)] {
+    for lots in stocks {
+      if lots.sum(((boxes, size)) => boxes * size) < rows * width { continue }
+      for max_run in 1..=min(width, 3) { jobs.push(job_of(rows, width, max_run, lots)) }
+    }
+  }
+
+  jobs
+}
