@@ -1,5 +1,6 @@
 // What the tests share: small jobs, and a slow, plain model of the spec that calls none of the
 // code.
+import random
 import ./job { Job, Lot, LotId, Room }
 
 // The lots are named A, B, C and so on, and each is given as (boxes, tiles per box).
@@ -80,4 +81,24 @@ pub fn small_jobs() -> List<Job> {
   }
 
   jobs
+}
+
+// A job such as a setter might bring: 2 to 5 lots in boxes of 2 to 20, with up to a fifth to spare.
+// In half of them, one lot holds about half of the stock, which is where layouts are hard to find.
+pub fn likely_job(seed: Int) -> Job {
+  var rng = random.new(seed)
+  (rows, width) = (rng.between(1, 30), rng.between(1, 30))
+  wanted = rows * width * (if rng.chance(0.5) { 100 } else { rng.between(100, 120) }) / 100
+  var weights = List.filled_by(rng.between(1, 4), _ => rng.between(100, 2000))
+  others = weights.sum()
+  weights.push(if rng.chance(0.5) { others * rng.between(85, 110) / 100 } else { weights[0] })
+
+  var lots = weights.map(weight => {
+    size = rng.between(2, 20)
+    (max(wanted * weight / weights.sum() / size, 1), size)
+  })
+
+  while lots.sum(((boxes, size)) => boxes * size) < wanted { lots[rng.below(lots.size)].0 += 1 }
+
+  job_of(rows, width, rng.between(1, 3), lots)
 }

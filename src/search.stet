@@ -1,0 +1,157 @@
+// Looks for a layout by laying one tile at a time, and taking tiles back up at a dead end.
+//
+// An attempt only skips what breaks a rule, so one that runs out of choices shows that there's no
+// layout. But a bad start can take very long to undo, so a slow attempt makes way for a new
+// pattern.
+import ./job { Job, Lot, LotId }
+import ./limits { Range }
+import ./pattern { Pattern }
+
+pub type Outcome = found(List<LotId>) | impossible | gave_up
+
+// A step lays a tile or takes one up. Nearly every job takes about one for each tile.
+pub fn usual_steps(job: Job) -> Int { 10_000_000 + 20 * job.room.area() }
+
+pub fn find_layout(job: Job, max_steps: Int) -> Outcome {
+  ranges = limits.floor_ranges(job) else return :impossible
+  var attempt = 0, steps_left = max_steps
+  while steps_left > 0 {
+    // Lengths go 1, 2, 1, 4, 1, 2, 1, 8 and so on, to share the time between short and long
+    // attempts.
+    length = (attempt + 1) & -(attempt + 1)
+    steps = min(length * (2 * job.room.area() + 500), steps_left)
+    outcome = run_attempt(job, ranges, Pattern(job, ranges, attempt), steps)
+    if outcome is not :gave_up { return outcome }
+
+    attempt += 1
+    steps_left -= steps
+  }
+
+  :gave_up
+}
+
+fn run_attempt(job: Job, ranges: [Range], pattern: Pattern, steps: Int) -> Outcome {
+  var floor = Floor(job, ranges)
+  var taken_up: LotId? = none
+  for _ in 0..steps {
+    if floor.next_choice(pattern, after: taken_up) is some(id) {
+      floor.lay(id)
+      if floor.layout.size == job.room.area() { return :found(floor.layout) }
+      taken_up = none
+    } else {
+      if floor.layout.is_empty() { return :impossible }
+      taken_up = floor.take_up()
+    }
+  }
+
+  :gave_up
+}
+
+// A floor that's partly laid.
+type Floor {
+  job: read Job,
+  ranges: [Range],
+  layout: List<LotId> = [],
+  run_lengths: List<Int> = [],  // For each tile, the length of the run in its row that it ends.
+  laid: List<Int>,              // For each lot.
+  leeways: List<List<Leeway>>,  // For each row that's been reached, and each lot.
+}
+
+// What the rows before one row leave open to a lot. Its excess is how far its count is above its
+// share, multiplied by the stock. All runs of rows are within a box of their share just if the
+// excesses at the ends of the rows are within a box of each other.
+data Leeway { lowest_excess: Int, highest_excess: Int, laid_by_end_of_row: Range }
+
+fn Leeway.new(job: Job, lot: Lot, row: Int, lowest_excess: Int, highest_excess: Int) -> Leeway {
+  share = (row + 1) * job.room.tiles_per_row * lot.tiles()
+  Leeway {
+    lowest_excess,
+    highest_excess,
+    laid_by_end_of_row: Range {
+      least: (share + highest_excess).ceil_div(job.stock) - lot.tiles_per_box,
+      most: (share + lowest_excess).floor_div(job.stock) + lot.tiles_per_box,
+    },
+  }
+}
+
+fn Floor.new(job: Job, ranges: [Range]) -> Floor {
+  Floor {
+    job,
+    ranges,
+    laid: List.filled(job.lots.size, 0),
+    leeways: [job.lots.map(lot => Leeway(job, lot, 0, 0, 0))],
+  }
+}
+
+// The most wanted lot that fits in the next place. After one has been tried there, it's the next
+// most wanted.
+fn Floor.next_choice(self, pattern: Pattern, after: LotId?) -> LotId? {
+  tried = after.map(id => @rank(pattern, id))
+  places_left = @job.room.tiles_per_row - @layout.size % @job.room.tiles_per_row
+  var owed_in_all = 0
+  for id in 0..@laid.size { owed_in_all += @owed_to_row(id) }
+
+  var best: (Int, LotId)? = none
+  for id in 0..@laid.size {
+    leaves_space = owed_in_all - min(@owed_to_row(id), 1) < places_left
+    if not leaves_space or not @has_tile_to_spare(id) or not @suits_neighbors(id) { continue }
+
+    rank = @rank(pattern, id)
+    if tried is some(limit) and rank >= limit { continue }
+    if best is some(so_far) and rank < so_far { continue }
+    best = rank
+  }
+
+  best?.1
+}
+
+// The id breaks ties, so that every lot gets its turn.
+fn Floor.rank(self, pattern: Pattern, id: LotId) -> (Int, LotId) {
+  (pattern.preference(@layout.size, id, @laid[id]), id)
+}
+
+fn Floor.row_range(self, id: LotId) -> Range { @leeways[@leeways.size - 1][id].laid_by_end_of_row }
+
+// How many more tiles of a lot this row has to get.
+fn Floor.owed_to_row(self, id: LotId) -> Int { max(@row_range(id).least - @laid[id], 0) }
+
+fn Floor.has_tile_to_spare(self, id: LotId) -> Bool {
+  @laid[id] < min(@row_range(id).most, @ranges[id].most)
+}
+
+fn Floor.suits_neighbors(self, id: LotId) -> Bool {
+  above = @layout.get(@layout.size - @job.room.tiles_per_row)
+  above != id and @run_length_with(id) <= @job.room.max_run
+}
+
+fn Floor.run_length_with(self, id: LotId) -> Int {
+  if @is_between_rows() or @layout.last() != id { 1 } else { @run_lengths[@layout.size - 1] + 1 }
+}
+
+fn Floor.is_between_rows(self) -> Bool { @layout.size % @job.room.tiles_per_row == 0 }
+
+fn Floor.lay(edit self, id: LotId) {
+  @run_lengths.push(@run_length_with(id))
+  @layout.push(id)
+  @laid[id] += 1
+  if @is_between_rows() {
+    @leeways.push(List.filled_by(@laid.size, each => @next_leeway(each)))
+  }
+}
+
+fn Floor.next_leeway(self, id: LotId) -> Leeway {
+  lot = @job.lots[id]
+  row = @leeways.size
+  before = @leeways[row - 1][id]
+  excess = @laid[id] * @job.stock - @layout.size * lot.tiles()
+  Leeway(@job, lot, row, min(before.lowest_excess, excess), max(before.highest_excess, excess))
+}
+
+// Removes the last tile, and returns its lot.
+fn Floor.take_up(edit self) -> LotId {
+  if @is_between_rows() { _ = @leeways.pop() }
+  _ = @run_lengths.pop()
+  id = @layout.pop() else panic("there's a tile to take up")
+  @laid[id] -= 1
+  id
+}

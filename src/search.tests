@@ -1,0 +1,48 @@
+import ./helpers { any_good_layout, job_of, likely_job, obeys_spec, small_jobs }
+
+fn search(job: Job) -> Outcome { find_layout(job, usual_steps(job)) }
+
+fn is_solved(job: Job) -> Bool {
+  search(job) is :found(layout) and layout.size == job.room.area() and obeys_spec(job, layout)
+}
+
+test "a small job gets a layout just if trying them all finds one" {
+  for job in small_jobs() {
+    if any_good_layout(job) is none {
+      expect search(job) is :impossible
+    } else {
+      expect is_solved(job)
+    }
+  }
+}
+
+test "a likely job gets a layout, unless its counts rule that out" {
+  for seed in 0..2000 {
+    job = likely_job(seed)
+    expect is_solved(job) or limits.floor_ranges(job) is none
+  }
+}
+
+test "jobs with no slack are solved" {
+  expect is_solved(job_of(20, 30, 1, [(30, 10), (30, 10)]))  // Only a checkerboard will do.
+  expect is_solved(job_of(20, 30, 1, [(30, 10), (29, 10), (1, 10)]))
+  expect is_solved(job_of(30, 30, 1, [(150, 2), (150, 2), (150, 2)]))
+  expect is_solved(job_of(40, 3, 1, [(9, 6), (9, 6), (2, 6)]))
+  expect is_solved(job_of(5, 8, 2, [(3, 7), (1, 19)]))  // A has to fill over half of the floor.
+  expect is_solved(job_of(17, 19, 3, [(21, 9), (41, 4), (1, 12)]))
+  expect is_solved(job_of(1, 9, 9, [(1, 9)]))
+}
+
+test "running out of choices shows what the counts can't" {
+  // Each row needs a C, and the other tiles have to go B, A, B, A, B. That has too much A in the
+  // middle.
+  job = job_of(5, 2, 1, [(2, 1), (3, 1), (4, 2)])
+  expect limits.floor_ranges(job) is not none
+  expect search(job) is :impossible
+}
+
+test "running out of steps isn't taken for an impossible job" {
+  job = job_of(10, 10, 2, [(5, 10), (5, 10)])
+  expect find_layout(job, 99) is :gave_up
+  expect find_layout(job, 100) is :found(_)
+}
