@@ -1,0 +1,13 @@
+import ./helpers { job_of, layout_of }
+
+test "a box is pulled when its first tile is needed, and spare ones come last" {
+  job = job_of(2, 4, 2, [(3, 2), (2, 3), (1, 1)])
+  expect sequence(job, layout_of("BAAB/ABBA")) == [
+    Pull { lot: 1, box: 1, place: 0 },
+    Pull { lot: 0, box: 1, place: 1 },
+    Pull { lot: 0, box: 2, place: 4 },
+    Pull { lot: 1, box: 2, place: 6 },
+    Pull { lot: 0, box: 3, place: 8 },
+    Pull { lot: 2, box: 1, place: 8 },
+  ]
+}
