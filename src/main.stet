@@ -2,6 +2,8 @@ import cli
 import io
 import system
 import ./job { Count, Job, Room }
+import ./plan { Plan }
+import ./search
 
 // Plans how to blend tile dye lots across a floor, and the order in which to pull the boxes.
 //
@@ -28,6 +30,7 @@ fn complain(exit_code: u8, message: Str) -> u8 {
 
 fn main() -> u8 {
   options = cli.read<Options>("dyelot") catch e { return cli.report(e) }
-  _ = read_job(options) catch e { return complain(2, e.message()) }
+  wanted = read_job(options) catch e { return complain(2, e.message()) }
+  _ = Plan(wanted, search.usual_steps(wanted)) catch e { return complain(1, e.message(wanted)) }
   0
 }

@@ -27,3 +27,11 @@ test "the help says how to give a lot" with scenarios {
     expect run_command("--help").stdout.contains("NAME:BOXESxTILES")
   })
 }
+
+test "a job with too much of one lot is explained, and exits with 1" with scenarios {
+  with_tool(() => {
+    message = "no plan can keep the rules. Lot B holds 18 of the 24 tiles, "
+      + "which is too many to spread out. Swap some of its boxes for other lots."
+    expect run_command("{room} A:2x3 B:6x3") == failure(1, message)
+  })
+}

@@ -1,0 +1,49 @@
+// A finished plan. Only one that keeps every rule can be made.
+import ./job { Job, LotId }
+import ./pulls { Pull }
+import ./rules
+import ./search
+
+pub type Plan {
+  pub readonly job: Job,
+  pub readonly layout: List<LotId>,
+  pub readonly sequence: List<Pull>,
+}
+  claim rules.is_blended(@job, @layout)
+  claim pulls.pulls_each_box_once(@job, @sequence)
+  claim pulls.opens_boxes_in_time(@job, @layout, @sequence)
+  claim pulls.is_in_laying_order(@sequence)
+
+pub type NoPlan = impossible | gave_up
+
+// Fails with `gave_up` if the search takes more than `max_steps`.
+pub fn Plan.new(job: Job, max_steps: Int) -> Plan {
+  claim if succeeds { result.job == job }
+
+  layout = match search.find_layout(job, max_steps) {
+    :found(found) => found
+    :impossible => fail NoPlan.impossible
+    :gave_up => fail NoPlan.gave_up
+  }
+
+  if not rules.check(job, layout) { panic("the search laid a floor that breaks a rule") }
+
+  Plan { job, sequence: pulls.sequence(job, layout), layout }
+}
+
+pub fn NoPlan.message(self, job: Job) -> Text {
+  problem = match self {
+    :impossible => "no plan can keep the rules"
+    :gave_up => "the search gave up without a plan, though there may be one"
+  }
+
+  "{problem}. {advice(job)}"
+}
+
+fn advice(job: Job) -> Text {
+  lot = job.lots.first_where(each => 2 * each.tiles() > job.stock)
+    else return "Small boxes leave little slack in the shares, so try another mix of boxes."
+
+  "Lot {lot.name} holds {lot.tiles()} of the {job.stock} tiles, which is too many to spread out. "
+    + "Swap some of its boxes for other lots."
+}

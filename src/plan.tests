@@ -1,0 +1,43 @@
+import ./helpers { job_of, likely_job }
+
+fn plan_for(job: Job) -> Plan { Plan(job, search.usual_steps(job)) }
+
+// Acts out a plan as the setter and the helper would, with a pile of loose tiles for each lot.
+fn act_out(plan: Plan) {
+  var piles = List.filled(plan.job.lots.size, 0), next = 0
+  for place, id in plan.layout {
+    while plan.sequence.get(next) is some(pull) and pull.place == place {
+      expect piles[pull.lot] == 0  // A box isn't opened before the last one is empty.
+      expect pull.lot == id
+      piles[pull.lot] += plan.job.lots[pull.lot].tiles_per_box
+      next += 1
+    }
+
+    expect piles[id] > 0
+    piles[id] -= 1
+  }
+
+  expect plan.sequence[next..].all(pull => pull.place == plan.layout.size)
+  for id, lot in plan.job.lots {
+    boxes = plan.sequence.filter(pull => pull.lot == id).map(pull => pull.box)
+    expect boxes == List.filled_by(lot.boxes, at => at + 1)
+  }
+}
+
+test "the setter never runs out of tiles, and no box is opened early" {
+  for seed in 0..300 {
+    job = likely_job(seed)
+    if job.lots.all(lot => 2 * lot.tiles() <= job.stock) { act_out(plan_for(job)) }
+  }
+}
+
+test "a job with no plan says whether that's certain" {
+  expect plan_for(job_of(10, 10, 2, [(7, 10), (3, 10)])) fails :impossible
+  expect Plan(job_of(10, 10, 2, [(5, 10), (5, 10)]), max_steps: 10) fails :gave_up
+}
+
+test "giving up isn't worded as a certainty" {
+  expect NoPlan.gave_up.message(job_of(2, 2, 1, [(2, 1), (2, 1)]))
+    == "the search gave up without a plan, though there may be one. "
+      + "Small boxes leave little slack in the shares, so try another mix of boxes."
+}
