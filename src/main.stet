@@ -3,6 +3,7 @@ import io
 import system
 import ./job { Count, Job, Room }
 import ./plan { Plan }
+import ./report
 import ./search
 
 // Plans how to blend tile dye lots across a floor, and the order in which to pull the boxes.
@@ -31,6 +32,11 @@ fn complain(exit_code: u8, message: Str) -> u8 {
 fn main() -> u8 {
   options = cli.read<Options>("dyelot") catch e { return cli.report(e) }
   wanted = read_job(options) catch e { return complain(2, e.message()) }
-  _ = Plan(wanted, search.usual_steps(wanted)) catch e { return complain(1, e.message(wanted)) }
+  steps = search.usual_steps(wanted)
+  planned = Plan(wanted, steps) catch e { return complain(1, e.message(wanted)) }
+  io.write_stdout(report.whole_plan(planned)) catch e {
+    return complain(3, "the plan couldn't be printed: {e.text()}")
+  }
+
   0
 }

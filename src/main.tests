@@ -3,10 +3,40 @@ import server/scenarios { CommandResult, run_command }
 
 const room = "--rows 4 --tiles-per-row 6 --max-run 2"
 
+const lots = "A:3x4 B:2x5 C:2x3"
+
+const row_map = """
+  Row map (lay from row 1, each row from tile 1)
+  Tile   1  2  3  4  5  6
+  Row 1  A  B  A  C  A  B
+  Row 2  C  A  B  A  B  A
+  Row 3  A  C  C  B  A  B
+  Row 4  B  A  B  C  B  A
+
+  """
+
+const sequence = """
+  Box pull sequence (use up a lot's open box before its next one)
+  1. Lot A, box 1: open at row 1, tile 1
+  2. Lot B, box 1: open at row 1, tile 2
+  3. Lot C, box 1: open at row 1, tile 4
+  4. Lot A, box 2: open at row 2, tile 4
+  5. Lot C, box 2: open at row 3, tile 3
+  6. Lot B, box 2: open at row 3, tile 6
+  7. Lot A, box 3: open at row 4, tile 2
+
+  """
+
 fn with_tool(scene: fn()) { scenarios.run(main, autostart: false, scene) }
 
 fn failure(exit_code: Int, message: Str) -> CommandResult {
   CommandResult { exit_code, stderr: "dyelot: {message}\n" }
+}
+
+test "it prints the row map, and then the pull sequence" with scenarios {
+  with_tool(() => {
+    expect run_command("{room} {lots}") == CommandResult { stdout: "{row_map}\n{sequence}" }
+  })
 }
 
 test "a mistake in the job is explained, and exits with 2" with scenarios {
