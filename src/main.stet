@@ -1,10 +1,18 @@
 import cli
 import io
 import system
+import user
 import ./job { Count, Job, Room }
 import ./plan { Plan }
 import ./report
 import ./search
+
+// Nothing is copied but the pull sequence of a plan, and only once that plan has been printed with
+// the same sequence at its end.
+claim before user.any_copy(copied) {
+  any report.pull_sequence(_) returned sequence { copied == sequence }
+    and any io.write_stdout(printed) returned _ { printed.ends_with(copied) }
+}
 
 // Plans how to blend tile dye lots across a floor, and the order in which to pull the boxes.
 //
@@ -25,6 +33,12 @@ fn read_job(options: Options) -> Job {
   Job(Room { rows, tiles_per_row, max_run }, lots.map(lot => job.parse_lot(lot)))
 }
 
+// Returns whether the clipboard took the sequence.
+fn print_and_copy(planned: Plan) -> Bool {
+  io.write_stdout(report.whole_plan(planned))
+  user.any_copy(report.pull_sequence(planned))
+}
+
 fn complain(exit_code: u8, message: Str) -> u8 {
   io.report(exit_code, "dyelot: {system.unquoted_line(message)}")
 }
@@ -34,9 +48,15 @@ fn main() -> u8 {
   wanted = read_job(options) catch e { return complain(2, e.message()) }
   steps = search.usual_steps(wanted)
   planned = Plan(wanted, steps) catch e { return complain(1, e.message(wanted)) }
-  io.write_stdout(report.whole_plan(planned)) catch e {
-    return complain(3, "the plan couldn't be printed: {e.text()}")
+  is_copied = print_and_copy(planned) catch e {
+    return complain(3, "the plan couldn't be printed, so nothing was copied: {e.text()}")
   }
 
+  // The clipboard may still hold another room's sequence, so this mustn't pass for success.
+  if not is_copied {
+    return complain(4, "the pull sequence wasn't copied. Copy it by hand from the plan above.")
+  }
+
+  io.print_error("The box pull sequence is on the clipboard.")
   0
 }

@@ -1,5 +1,9 @@
 // These tests run the real main on a simulated machine.
-import server/scenarios { CommandResult, run_command }
+import exec { Script }
+import unix
+import server/scenarios { CommandResult, run_command, start_command }
+
+with scenarios
 
 const room = "--rows 4 --tiles-per-row 6 --max-run 2"
 
@@ -27,19 +31,62 @@ const sequence = """
 
   """
 
-fn with_tool(scene: fn()) { scenarios.run(main, autostart: false, scene) }
+// Runs a scene on a desktop whose clipboard program exits with this code.
+fn with_tool(scene: fn(), clipboard_exit_code: Int = 0) {
+  scenarios.run(main, autostart: false, settings: ["DISPLAY=:0"], () => {
+    Exec.only_scripts = true
+    Exec.register("xclip", Script { code: clipboard_exit_code, steps: [:read_to_end] })
+    scene()
+  })
+}
 
 fn failure(exit_code: Int, message: Str) -> CommandResult {
   CommandResult { exit_code, stderr: "dyelot: {message}\n" }
 }
 
-test "it prints the row map, and then the pull sequence" with scenarios {
+const printed = "{row_map}\n{sequence}"
+
+const not_copied = CommandResult {
+  exit_code: 4,
+  stdout: printed,
+  stderr: "dyelot: the pull sequence wasn't copied. Copy it by hand from the plan above.\n",
+}
+
+test "it prints the plan, and copies its pull sequence" {
   with_tool(() => {
-    expect run_command("{room} {lots}") == CommandResult { stdout: "{row_map}\n{sequence}" }
+    expect run_command("{room} {lots}")
+      == CommandResult { stdout: printed, stderr: "The box pull sequence is on the clipboard.\n" }
+    expect Exec.calls.size == 1 and Exec.stdin_of(0) == sequence
   })
 }
 
-test "a mistake in the job is explained, and exits with 2" with scenarios {
+test "if the copy fails, the plan is still printed, and it exits with 4" {
+  with_tool(() => { expect run_command("{room} {lots}") == not_copied }, clipboard_exit_code: 1)
+}
+
+test "with no desktop, the plan is still printed, and it exits with 4" {
+  scenarios.run(main, autostart: false, () => { expect run_command("{room} {lots}") == not_copied })
+}
+
+test "a plan that can't be printed isn't copied" {
+  with_tool(() => {
+    process = start_command("{room} {lots}")
+    process.close_output()
+    expect process.wait_for_exit(1m) == 3
+    expect Exec.calls.is_empty()
+  })
+}
+
+test "on a Mac, it copies by the program that package.stet allows" {
+  with_tool(() => {
+    for _ in 0..2 { Process.system.answer_next(:macos) }  // `user.any_copy` asks twice.
+    Exec.register("/usr/bin/pbcopy", Script { steps: [:read_to_end] })
+    expect run_command("{room} {lots}").exit_code == 0
+    expect Exec.calls == [["/usr/bin/pbcopy"]] and Exec.stdin_of(0) == sequence
+  })
+}
+
+test "a mistake in the job is explained, and exits with 2" {
   with_tool(() => {
     expect run_command("{room} A:2x6 B")
       == failure(2, "\"B\" isn't a lot: write NAME:BOXESxTILES, as in A:4x10")
@@ -49,19 +96,21 @@ test "a mistake in the job is explained, and exits with 2" with scenarios {
     expect run_command(room).exit_code == 2
     expect run_command("--rows 0 --tiles-per-row 6 --max-run 2 A:2x6 B:2x6").exit_code == 2
     expect run_command("--rows 4 --tiles-per-row 6 A:2x6 B:2x6").exit_code == 2
+    expect Exec.calls.is_empty()
   })
 }
 
-test "the help says how to give a lot" with scenarios {
+test "the help says how to give a lot" {
   with_tool(() => {
     expect run_command("--help").stdout.contains("NAME:BOXESxTILES")
   })
 }
 
-test "a job with too much of one lot is explained, and exits with 1" with scenarios {
+test "a job with too much of one lot is explained, and exits with 1" {
   with_tool(() => {
     message = "no plan can keep the rules. Lot B holds 18 of the 24 tiles, "
       + "which is too many to spread out. Swap some of its boxes for other lots."
     expect run_command("{room} A:2x3 B:6x3") == failure(1, message)
+    expect Exec.calls.is_empty()
   })
 }

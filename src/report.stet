@@ -4,7 +4,11 @@ import ./plan { Plan }
 import ./pulls { Pull }
 
 // What the setter reads.
-pub fn whole_plan(plan: Plan) -> Text { row_map(plan) + "\n" + pull_sequence(plan) }
+pub fn whole_plan(plan: Plan) -> Text {
+  claim result.ends_with(pull_sequence(plan))
+
+  row_map(plan) + "\n" + pull_sequence(plan)
+}
 
 fn row_map(plan: Plan) -> Text {
   width = plan.job.room.tiles_per_row
