@@ -81,9 +81,14 @@ fn check_cover(job: Job, layout: [LotId]) -> Bool {
 fn check_runs(room: Room, layout: [LotId]) -> Bool {
   claim result == has_no_long_run(room, layout)
 
+  var start = 0  // Where the latest stretch of one lot began, which may be in an earlier row.
   for last, tile in layout {
-    has_space = last % room.tiles_per_row >= room.max_run
-    if has_space and layout[last - room.max_run..last].all(other => other == tile) { return false }
+    invariant 0 <= start <= max(last - 1, 0)
+    invariant every other in start..last { layout[other] == layout[start] }
+    invariant start == 0 or layout[start - 1] != layout[start]
+
+    if tile != layout[start] { start = last }
+    if min(last - start, last % room.tiles_per_row) >= room.max_run { return false }
   }
 
   true
