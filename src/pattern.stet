@@ -12,6 +12,7 @@ pub type Pattern {
   room: Room,
   dark_in_first_row: Int,  // Each later row is the opposite of the one before.
   targets: List<Int>,
+  head_starts: List<Int>,  // How many tiles each lot tries to stay ahead of its target, or behind.
   dark_lot: LotId,
   light_lot: LotId?,
   seed: Int,
@@ -29,12 +30,17 @@ pub fn Pattern.new(job: Job, ranges: [Range], attempt: Int) -> Pattern {
     rng.between(choices.least, if attempt == 0 { choices.least } else { choices.most })
   dark_places = room.rows / 2 * room.tiles_per_row + room.rows % 2 * dark_in_first_row
   targets = fair_targets(job, ranges, dark_places)
+  head_starts = job.lots.map(lot => {
+    if attempt % 2 == 0 { 0 } else { rng.between(-lot.tiles_per_box, lot.tiles_per_box) }
+  })
+
   largest_first = List.filled_by(targets.size, id => LotId(id)).sorted_by(id => -targets[id])
 
   Pattern {
     room,
     dark_in_first_row,
     targets,
+    head_starts,
     dark_lot: largest_first[0],
     light_lot: largest_first.get(1),
     seed: attempt,
@@ -83,7 +89,7 @@ pub fn Pattern.preference(self, place: Size, id: LotId, laid: Int) -> Int {
 
   // These count tiles, multiplied by the area to keep them whole.
   area = @room.area()
-  behind = @targets[id] * (place + 1) - laid * area
+  behind = @targets[id] * (place + 1) - (laid - @head_starts[id]) * area
   var rng = random.stream(@seed, place * @targets.size + id)
   behind + @jitter * rng.below(area)
 }

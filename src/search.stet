@@ -74,12 +74,20 @@ fn Leeway.new(job: Job, lot: Lot, row: Int, lowest_excess: Int, highest_excess: 
   }
 }
 
+// A lot that has to finish above its share can't fall as far below it on the way, and vice versa.
+fn first_leeway(job: Job, lot: Lot, range: Range) -> Leeway {
+  share = job.room.area() * lot.tiles()
+  lowest_excess = min(range.most * job.stock - share, 0)
+  highest_excess = max(range.least * job.stock - share, 0)
+  Leeway(job, lot, 0, lowest_excess, highest_excess)
+}
+
 fn Floor.new(job: Job, ranges: [Range]) -> Floor {
   Floor {
     job,
     ranges,
     laid: List.filled(job.lots.size, 0),
-    leeways: [job.lots.map(lot => Leeway(job, lot, 0, 0, 0))],
+    leeways: [List.filled_by(job.lots.size, id => first_leeway(job, job.lots[id], ranges[id]))],
   }
 }
 

@@ -33,6 +33,15 @@ test "jobs with no slack are solved" {
   expect is_solved(job_of(1, 9, 9, [(1, 9)]))
 }
 
+test "jobs that take foresight are solved" {
+  // C's middle row is so thin that nearly all of A has to be saved for it.
+  expect is_solved(job_of(3, 28, 2, [(1, 12), (14, 2), (3, 20)]))
+  expect is_solved(job_of(27, 29, 2, [(9, 18), (103, 2), (5, 4), (40, 10)]))
+
+  // D is over half of the stock, so the others have to finish well above their shares.
+  expect is_solved(job_of(26, 9, 1, [(22, 2), (19, 3), (1, 18), (11, 12)]))
+}
+
 test "running out of choices shows what the counts can't" {
   // Each row needs a C, and the other tiles have to go B, A, B, A, B. That has too much A in the
   // middle.
