@@ -20,3 +20,14 @@
 5. In any run of rows, each lot's count is within one box of its share.
 6. What I paste to my helper lists the same boxes, in the same order, as my printed plan.
 7. I'm told that my job is impossible only if it is.
+
+## Other rules
+
+- A lot's share of some rows is its fraction of all the tiles bought, spares included, times the
+  places in those rows. "One box" is a box of that lot, and exactly one box off is allowed.
+- A run of one lot ends with its row. It doesn't carry on into the next.
+- The same command line always gives the same plan, so a lost plan can be printed again.
+- A lot's name is one word of visible characters. Two lots can't have names that differ only in case.
+- No number, and no total of tiles in the boxes, may be over a billion, so that shares can be compared
+  exactly. Memory runs out sooner: a floor takes about 60 bytes a tile.
+- When there's no plan, the clipboard is left alone.
