@@ -53,9 +53,7 @@ pub fn Job.new(room: Room, take lots: List<Lot>) -> Job {
   claim if succeeds { result.room == room and result.lots == old lots }
 
   var names = Set<Text>(), stock = 0
-  for at, lot in lots {
-    invariant stock == lots[..at].sum(each => each.boxes * each.tiles_per_box)
-
+  for lot in lots {
     key = unicode.name_key(lot.name)
     if names.has(key) { fail BadJob.repeated_name(lot.name) }
     names.add(key)

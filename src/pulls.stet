@@ -48,7 +48,6 @@ pub fn sequence(job: Job, layout: [LotId]) -> List<Pull> {
   var pulled = Pulled { pulls: [], opened: List.filled(job.lots.size, Size(0)) }
   var laid = List.filled(job.lots.size, 0)
   for place, id in layout {
-    invariant pulled.opened.size == job.lots.size and laid.size == job.lots.size
     invariant every pull in pulled.pulls { pull.place < place }
     invariant every each, lot in job.lots {
       laid[each] == tiles_of(each, layout[..place])
@@ -63,21 +62,10 @@ pub fn sequence(job: Job, layout: [LotId]) -> List<Pull> {
   }
 
   for id, lot in job.lots {
-    invariant pulled.opened.size == job.lots.size
-    invariant every pull in pulled.pulls { pull.place <= layout.size }
     invariant every each in 0..job.lots.size { pulled.opened[each] <= job.lots[each].boxes }
     invariant every done in 0..id { pulled.opened[done] == job.lots[done].boxes }
-    invariant opens_boxes_in_time(job, layout, pulled.pulls)
 
-    while pulled.opened[id] < lot.boxes {
-      invariant pulled.opened.size == job.lots.size
-      invariant every pull in pulled.pulls { pull.place <= layout.size }
-      invariant every each in 0..job.lots.size { pulled.opened[each] <= job.lots[each].boxes }
-      invariant every done in 0..id { pulled.opened[done] == job.lots[done].boxes }
-      invariant opens_boxes_in_time(job, layout, pulled.pulls)
-
-      pulled.open_box(id, layout.size)
-    }
+    while pulled.opened[id] < lot.boxes { pulled.open_box(id, layout.size) }
   }
 
   pulled.pulls
