@@ -59,7 +59,7 @@ pub spec fn is_blended(job: Job, layout: [LotId]) -> Bool {
 }
 
 pub fn check(job: Job, layout: [LotId]) -> Bool {
-  claim if result { is_blended(job, layout) }
+  claim result == is_blended(job, layout)
 
   check_cover(job, layout)
     and check_runs(job.room, layout)
@@ -106,7 +106,7 @@ fn check_stacks(room: Room, layout: [LotId]) -> Bool {
 
 fn check_shares(job: Job, layout: [LotId]) -> Bool {
   require layout.size == job.room.area()
-  claim if result { keeps_shares(job, layout) }
+  claim result == keeps_shares(job, layout)
 
   for id in 0..job.lots.size {
     if not check_share(job, layout, id) { return false }
@@ -119,19 +119,26 @@ fn check_shares(job: Job, layout: [LotId]) -> Bool {
 // within a box if the highest and the lowest running excess are.
 fn check_share(job: Job, layout: [LotId], id: LotId) -> Bool {
   require layout.size == job.room.area(), id < job.lots.size
-  claim if result { keeps_share(job, layout, id) }
+  claim result == keeps_share(job, layout, id)
 
   lot = job.lots[id]
   width = job.room.tiles_per_row
   var laid = 0, lowest = 0, highest = 0
+  spec var lowest_end = 0, highest_end = 0  // After how many rows each was reached.
   for row in 0..job.room.rows {
     invariant laid == tiles_of(id, rows_of(job.room, layout, 0, row))
     invariant every end in 0..=row {
       lowest <= excess(job, lot, id, rows_of(job.room, layout, 0, end)) <= highest
     }
 
+    invariant 0 <= lowest_end <= row and 0 <= highest_end <= row
+    invariant lowest == excess(job, lot, id, rows_of(job.room, layout, 0, lowest_end))
+    invariant highest == excess(job, lot, id, rows_of(job.room, layout, 0, highest_end))
+
     laid += layout[row * width..(row + 1) * width].count(tile => tile == id)
     running = laid * job.stock - (row + 1) * width * lot.tiles()
+    spec lowest_end = if running < lowest { row + 1 } else { lowest_end }
+    spec highest_end = if running > highest { row + 1 } else { highest_end }
     lowest = min(lowest, running)
     highest = max(highest, running)
   }
@@ -143,6 +150,12 @@ fn check_share(job: Job, layout: [LotId], id: LotId) -> Bool {
   } by {
     excess_of_run(job, lot, id, layout, start, end)
   }
+
+  // The run between the two extremes is off by that whole difference.
+  spec first = min(lowest_end, highest_end)
+  spec last = max(lowest_end, highest_end)
+  proof excess_of_run(job, lot, id, layout, first, last)
+  prove excess(job, lot, id, rows_of(job.room, layout, first, last)).abs() == highest - lowest
 
   highest - lowest <= lot.tiles_per_box * job.stock
 }

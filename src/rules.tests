@@ -1,4 +1,6 @@
-import ./helpers { job_of, layout_of, obeys_spec }
+import random
+import ./helpers { job_of, layout_of, likely_job, obeys_spec }
+import ./search
 
 test "the floor has to be covered, from the lots at hand" {
   job = job_of(2, 2, 2, [(1, 2), (1, 2), (1, 1)])
@@ -39,4 +41,21 @@ test "the check agrees with the model on every layout of a small floor" {
     layout = List.filled_by(6, at => LotId(number / 3.pow(at) % 3))
     expect check(job, layout) == obeys_spec(job, layout)
   }
+}
+
+test "the check agrees with the model on full-sized floors with two tiles swapped" {
+  var rng = random.new(0), passed = 0, refused = 0
+  for seed in 0..100 {
+    job = likely_job(seed)
+    :found(good) = search.find_layout(job, search.usual_steps(job)) else continue
+    for _ in 0..10 {
+      var layout = copy good
+      layout.swap(rng.below(layout.size), rng.below(layout.size))
+      is_good = obeys_spec(job, layout)
+      expect check(job, layout) == is_good
+      if is_good { passed += 1 } else { refused += 1 }
+    }
+  }
+
+  expect passed > 100 and refused > 100
 }
