@@ -12,6 +12,8 @@ pub type Plan {
   claim rules.is_blended(@job, @layout)
   claim pulls.pulls_each_box_once(@job, @sequence)
   claim pulls.opens_boxes_in_time(@job, @layout, @sequence)
+  claim pulls.opens_boxes_when_needed(@job, @layout, @sequence)
+  claim pulls.numbers_boxes_in_order(@sequence)
   claim pulls.is_in_laying_order(@sequence)
 
 pub type NoPlan = impossible | gave_up

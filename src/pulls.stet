@@ -26,6 +26,28 @@ pub spec fn opens_boxes_in_time(job: Job, layout: [LotId], pulls: [Pull]) -> Boo
   }
 }
 
+// No box is opened early. Its place gets a tile of its own lot, and by then the lot's earlier boxes
+// are just used up. It's a spare only if those are enough for the whole floor.
+pub spec fn opens_boxes_when_needed(job: Job, layout: [LotId], pulls: [Pull]) -> Bool {
+  every pull in pulls { is_when_needed(job, layout, pull) }
+}
+
+spec fn is_when_needed(job: Job, layout: [LotId], pull: Pull) -> Bool {
+  lot = job.lots.get(pull.lot) else return false
+  in_earlier_boxes = (pull.box - 1) * lot.tiles_per_box
+  if pull.place == layout.size { return tiles_of(pull.lot, layout) <= in_earlier_boxes }
+
+  layout.get(pull.place) == pull.lot
+    and tiles_of(pull.lot, layout[..pull.place]) == in_earlier_boxes
+}
+
+// Each lot's boxes are listed as 1, 2, 3 and so on, spares included.
+pub spec fn numbers_boxes_in_order(pulls: [Pull]) -> Bool {
+  every at, pull in pulls {
+    pull.box == pulls[..at].count(earlier => earlier.lot == pull.lot) + 1
+  }
+}
+
 // The boxes are listed in the order that they're needed.
 pub spec fn is_in_laying_order(pulls: [Pull]) -> Bool {
   every at in 1..pulls.size { pulls[at - 1].place <= pulls[at].place }
@@ -43,6 +65,8 @@ pub fn sequence(job: Job, layout: [LotId]) -> List<Pull> {
   proved require covers_floor(job, layout)
   claim pulls_each_box_once(job, result)
   claim opens_boxes_in_time(job, layout, result)
+  claim opens_boxes_when_needed(job, layout, result)
+  claim numbers_boxes_in_order(result)
   claim is_in_laying_order(result)
 
   var pulled = Pulled { pulls: [], opened: List.filled(job.lots.size, Size(0)) }
@@ -56,6 +80,7 @@ pub fn sequence(job: Job, layout: [LotId]) -> List<Pull> {
     }
 
     invariant opens_boxes_in_time(job, layout[..place], pulled.pulls)
+    invariant opens_boxes_when_needed(job, layout, pulled.pulls)
 
     if laid[id] == pulled.opened[id] * job.lots[id].tiles_per_box { pulled.open_box(id, place) }
     laid[id] += 1
@@ -64,6 +89,11 @@ pub fn sequence(job: Job, layout: [LotId]) -> List<Pull> {
   for id, lot in job.lots {
     invariant every each in 0..job.lots.size { pulled.opened[each] <= job.lots[each].boxes }
     invariant every done in 0..id { pulled.opened[done] == job.lots[done].boxes }
+    invariant every each, other in job.lots {
+      tiles_of(each, layout) <= pulled.opened[each] * other.tiles_per_box
+    }
+
+    invariant opens_boxes_when_needed(job, layout, pulled.pulls)
 
     while pulled.opened[id] < lot.boxes { pulled.open_box(id, layout.size) }
   }
@@ -80,6 +110,7 @@ type Pulled { pulls: List<Pull>, opened: List<Size> }
     every box in 1..=boxes { times_pulled(@pulls, id, box) == 1 }
   }
   claim every id, boxes in @opened { @pulls.count(pull => pull.lot == id) == boxes }
+  claim numbers_boxes_in_order(@pulls)
   claim is_in_laying_order(@pulls)
 
 fn Pulled.open_box(edit self, id: LotId, place: Size) {
