@@ -102,3 +102,31 @@ pub fn likely_job(seed: Int) -> Job {
 
   job_of(rows, width, rng.between(1, 3), lots)
 }
+
+// A job that's known to have a plan, since it's made to fit a floor that's laid first. Lot A goes
+// nearly everywhere that it can, and the boxes are the smallest that keep the shares.
+pub fn job_with_layout(seed: Int) -> (Job, List<LotId>) {
+  var rng = random.new(seed)
+  (rows, width, max_run) = (rng.between(1, 15), rng.between(1, 15), rng.between(1, 4))
+  var counts = List.filled(rng.between(3, 4), 0), layout = List<LotId>()
+  greed = if rng.chance(0.5) { 1.0 } else { 0.9 }
+  for place in 0..rows * width {
+    allowed = List.filled_by(counts.size, id => LotId(id)).filter(id => {
+      is_long = place % width >= max_run and layout.last_items(max_run).all(tile => tile == id)
+      not is_long and layout.get(place - width) != id
+    })
+
+    id = allowed[if allowed[0] == 0 and rng.chance(greed) { 0 } else { rng.below(allowed.size) }]
+    layout.push(id)
+    counts[id] += 1
+  }
+
+  var size = 1
+  loop {
+    var lots = counts.map(count => (max(count.ceil_div(size), 1), size))
+    lots[0].0 += rng.below(3)
+    job = job_of(rows, width, max_run, lots)
+    if obeys_spec(job, layout) { return (job, layout) }
+    size += 1
+  }
+}

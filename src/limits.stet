@@ -1,7 +1,22 @@
 // Works out, without laying any tile, how many tiles each lot can have in a good layout.
-import ./job { Job, Lot }
+part proofs/limits
+
+import ./job { Job, Lot, LotId, Room }
+import ./rules { has_no_long_run, has_no_stack, is_blended, is_impossible, rows_of, tiles_of }
 
 pub data Range { least: Int, most: Int }
+
+// Each lot's count among these tiles is in its range.
+pub spec fn holds_counts(ranges: [Range], tiles: [LotId]) -> Bool {
+  every id, range in ranges { range.least <= tiles_of(id, tiles) <= range.most }
+}
+
+// No good layout has a count outside these ranges.
+pub spec fn bounds_floor(job: Job, ranges: [Range]) -> Bool {
+  ranges.size == job.lots.size and every layout: List<LotId> {
+    if is_blended(job, layout) { holds_counts(ranges, layout) }
+  }
+}
 
 // Returns each lot's range for the whole floor, or none if the counts show that there's no good
 // layout. That only happens when one lot holds over half of the stock.
@@ -9,17 +24,27 @@ pub data Range { least: Int, most: Int }
 // Everything here has to follow from the rules, since the setter is told that the job is
 // impossible. It finds the ranges for any run of one row, then of two rows, and so on.
 pub fn floor_ranges(job: Job) -> List<Range>? {
+  claim if result is some(found) { bounds_floor(job, found) } else { is_impossible(job) }
+
   var ranges = List.filled(job.lots.size, Range { least: 0, most: 0 })
   var one_row_shorter = copy ranges
-  for rows in 1..=job.room.rows {
-    longer = try run_ranges(job, rows, one_row_shorter)
+  for rows in 0..job.room.rows {
+    invariant bounds_runs(job, rows, ranges)
+    invariant bounds_runs(job, max(rows - 1, 0), one_row_shorter)
+
+    longer = try run_ranges(job, rows + 1, one_row_shorter)
     one_row_shorter = replace(edit ranges, longer)
   }
+
+  proof whole_floor_is_a_run(job, ranges)
 
   ranges
 }
 
 fn run_ranges(job: Job, rows: Int, two_rows_shorter: [Range]) -> List<Range>? {
+  proved require 1 <= rows <= job.room.rows, bounds_runs(job, max(rows - 2, 0), two_rows_shorter)
+  claim if result is some(found) { bounds_runs(job, rows, found) } else { is_impossible(job) }
+
   places = rows * job.room.tiles_per_row
   mosts = List.filled_by(job.lots.size, id => {
     lot = job.lots[id]
@@ -27,12 +52,27 @@ fn run_ranges(job: Job, rows: Int, two_rows_shorter: [Range]) -> List<Range>? {
     min(by_stock, most_that_fit(job, rows, two_rows_shorter[id]))
   })
 
+  prove every id, most in mosts { at_most(job, rows, id, most) } by {
+    stock_is_bound(job, rows, id)
+    share_is_bound(job, rows, id, near_share(job, job.lots[id], places))
+    spacing_is_bound(job, rows, id, two_rows_shorter[id])
+  }
+
   all_at_most = mosts.sum()
 
   var ranges = List<Range>()
   for id, most in mosts {
+    invariant ranges.size == id
+    invariant every done, range in ranges {
+      at_least(job, rows, done, range.least) and at_most(job, rows, done, range.most)
+    }
+
     left_by_others = places - (all_at_most - most)
     least = max(near_share(job, job.lots[id], places).least, left_by_others)
+    proof share_is_bound(job, rows, id, near_share(job, job.lots[id], places))
+    proof others_leave_places(job, rows, id, mosts)
+    prove at_least(job, rows, id, least)
+    proof when_nothing_fits(job, rows, id, least, most)
     if least > most { return none }
 
     // Two runs that are one row apart make up pairs of adjacent rows, where a lot has at most half.

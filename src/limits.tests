@@ -1,4 +1,4 @@
-import ./helpers { any_good_layout, job_of, small_jobs }
+import ./helpers { any_good_layout, job_of, job_with_layout, likely_job, small_jobs }
 
 test "with no tile to spare, each lot has to be used up" {
   expect floor_ranges(job_of(10, 10, 2, [(4, 10), (3, 10), (3, 10)]))
@@ -38,5 +38,22 @@ test "the ranges never rule out a good layout" {
       expect layout is none
       expect job.lots.any(lot => 2 * lot.tiles() > job.stock)
     }
+  }
+}
+
+test "the ranges hold a large floor that's crowded with one lot" {
+  for seed in 0..500 {
+    (job, layout) = job_with_layout(seed)
+    ranges = floor_ranges(job) else panic("job {seed} has a layout")
+    for id, range in ranges {
+      expect range.least <= layout.count(tile => tile == id) <= range.most
+    }
+  }
+}
+
+test "a likely job is only ruled out if one lot holds over half of the stock" {
+  for seed in 0..2000 {
+    job = likely_job(seed)
+    expect floor_ranges(job) is not none or job.lots.any(lot => 2 * lot.tiles() > job.stock)
   }
 }

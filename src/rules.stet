@@ -41,11 +41,11 @@ spec fn keeps_share(job: Job, layout: [LotId], id: Int) -> Bool {
 
 // How far a lot's count among some tiles is above its share of them. To keep it whole, it's
 // multiplied by the stock.
-spec fn excess(job: Job, lot: Lot, id: Int, tiles: [LotId]) -> Int {
+pub spec fn excess(job: Job, lot: Lot, id: Int, tiles: [LotId]) -> Int {
   tiles_of(id, tiles) * job.stock - tiles.size * lot.boxes * lot.tiles_per_box
 }
 
-spec fn rows_of(room: Room, layout: [LotId], start: Int, end: Int) -> [LotId] {
+pub spec fn rows_of(room: Room, layout: [LotId], start: Int, end: Int) -> [LotId] {
   layout.slice(start * room.tiles_per_row, end * room.tiles_per_row) else []
 }
 
@@ -56,6 +56,11 @@ pub spec fn is_blended(job: Job, layout: [LotId]) -> Bool {
     and has_no_long_run(job.room, layout)
     and has_no_stack(job.room, layout)
     and keeps_shares(job, layout)
+}
+
+// No way of laying the floor keeps the rules.
+pub spec fn is_impossible(job: Job) -> Bool {
+  every layout: List<LotId> { not is_blended(job, layout) }
 }
 
 pub fn check(job: Job, layout: [LotId]) -> Bool {

@@ -1,0 +1,260 @@
+// Why each bound in limits.stet follows from the rules.
+part of limits
+
+// A lot's count in the run of `rows` rows that begins at row `start`.
+spec fn in_run(room: Room, layout: [LotId], id: Int, start: Int, rows: Int) -> Int {
+  tiles_of(id, rows_of(room, layout, start, start + rows))
+}
+
+// In a good layout, no run of this many rows has more of the lot.
+spec fn at_most(job: Job, rows: Int, id: Int, most: Int) -> Bool {
+  every layout: List<LotId> {
+    every start in 0..=job.room.rows - rows {
+      if is_blended(job, layout) { in_run(job.room, layout, id, start, rows) <= most }
+    }
+  }
+}
+
+// In a good layout, no run of this many rows has less of the lot.
+spec fn at_least(job: Job, rows: Int, id: Int, least: Int) -> Bool {
+  every layout: List<LotId> {
+    every start in 0..=job.room.rows - rows {
+      if is_blended(job, layout) { in_run(job.room, layout, id, start, rows) >= least }
+    }
+  }
+}
+
+spec fn bounds_runs(job: Job, rows: Int, ranges: [Range]) -> Bool {
+  ranges.size == job.lots.size and every id, range in ranges {
+    at_least(job, rows, id, range.least) and at_most(job, rows, id, range.most)
+  }
+}
+
+proof fn whole_floor_is_a_run(job: Job, ranges: [Range]) {
+  require bounds_runs(job, job.room.rows, ranges)
+  claim bounds_floor(job, ranges)
+
+  prove every layout: List<LotId> {
+    if is_blended(job, layout) {
+      every id in 0..ranges.size {
+        in_run(job.room, layout, id, 0, job.room.rows) == tiles_of(id, layout)
+      }
+    }
+  }
+}
+
+proof fn run_is_slice(room: Room, layout: [LotId], start: Int, rows: Int) {
+  require layout.size == room.rows * room.tiles_per_row,
+    0 <= start,
+    0 <= rows,
+    start + rows <= room.rows
+  claim 0 <= start * room.tiles_per_row <= (start + rows) * room.tiles_per_row <= layout.size
+  claim rows_of(room, layout, start, start + rows)
+    == layout[start * room.tiles_per_row..(start + rows) * room.tiles_per_row]
+  claim rows_of(room, layout, start, start + rows).size == rows * room.tiles_per_row
+}
+
+proof fn stock_is_bound(job: Job, rows: Int, id: Int) {
+  require 0 <= id < job.lots.size, 0 <= rows
+  claim at_most(job, rows, id, job.lots[id].boxes * job.lots[id].tiles_per_box)
+}
+
+proof fn share_is_bound(job: Job, rows: Int, id: Int, range: Range) {
+  require 0 <= id < job.lots.size, 0 <= rows
+  require is_near_share(job, job.lots[id], rows * job.room.tiles_per_row, range)
+  claim at_least(job, rows, id, range.least) and at_most(job, rows, id, range.most)
+
+  prove every layout: List<LotId> {
+    every start in 0..=job.room.rows - rows {
+      if is_blended(job, layout) {
+        range.least <= in_run(job.room, layout, id, start, rows) <= range.most
+      }
+    }
+  } by {
+    run_is_slice(job.room, layout, start, rows)
+    prove rules.excess(job, job.lots[id], id, rows_of(job.room, layout, start, start + rows)).abs()
+      <= job.lots[id].tiles_per_box * job.stock
+  }
+}
+
+// Any count outside the range is more than a box from the lot's share of some places.
+spec fn is_near_share(job: Job, lot: Lot, places: Int, range: Range) -> Bool {
+  share = places * lot.boxes * lot.tiles_per_box
+  (range.least <= 0 or (range.least - 1 + lot.tiles_per_box) * job.stock < share)
+    and (range.most + 1 - lot.tiles_per_box) * job.stock > share
+}
+
+proof fn spacing_is_bound(job: Job, rows: Int, id: Int, two_rows_shorter: Range) {
+  spec width = job.room.tiles_per_row
+
+  require at_least(job, max(rows - 2, 0), id, two_rows_shorter.least)
+  require at_most(job, max(rows - 2, 0), id, two_rows_shorter.most)
+
+  claim at_most(job, 1, id, width - width / (job.room.max_run + 1))
+  claim if rows >= 2 {
+    at_most(job, rows, id, two_rows_shorter.most + width)
+      and at_most(job, rows, id, (rows - 1) * width - two_rows_shorter.least)
+  }
+
+  prove every layout: List<LotId> {
+    every row in 0..job.room.rows {
+      if is_blended(job, layout) {
+        in_run(job.room, layout, id, row, 1) <= width - width / (job.room.max_run + 1)
+      }
+    }
+  } by {
+    one_row(job.room, layout, id, row)
+  }
+
+  prove every layout: List<LotId> {
+    every start in 0..=job.room.rows - rows {
+      if is_blended(job, layout) and rows >= 2 {
+        in_run(job.room, layout, id, start, rows)
+          <= min(two_rows_shorter.most + width, (rows - 1) * width - two_rows_shorter.least)
+      }
+    }
+  } by {
+    several_rows(job.room, layout, id, start, rows)
+  }
+}
+
+proof fn one_row(room: Room, layout: [LotId], id: Int, row: Int) {
+  require layout.size == room.rows * room.tiles_per_row,
+    has_no_long_run(room, layout),
+    0 <= row < room.rows
+  claim in_run(room, layout, id, row, 1)
+    <= room.tiles_per_row - room.tiles_per_row / (room.max_run + 1)
+
+  run_is_slice(room, layout, row, 1)
+  start_of_row(room, layout, id, row, room.tiles_per_row)
+}
+
+// Each `max_run + 1` tiles at the start of a row include one from another lot.
+proof fn start_of_row(room: Room, layout: [LotId], id: Int, row: Int, size: Int) {
+  spec start = row * room.tiles_per_row
+
+  require has_no_long_run(room, layout),
+    0 <= row,
+    0 <= size <= room.tiles_per_row,
+    start + size <= layout.size
+
+  claim tiles_of(id, layout[start..start + size]) <= size - size / (room.max_run + 1)
+
+  decreases size
+
+  if size > room.max_run {
+    spec last = start + size - 1
+    start_of_row(room, layout, id, row, size - room.max_run - 1)
+    prove last % room.tiles_per_row == size - 1
+    prove any other in last - room.max_run..last { layout[other] != layout[last] }
+    prove tiles_of(id, layout[last - room.max_run..=last]) <= room.max_run
+    prove (size - room.max_run - 1) / (room.max_run + 1) == size / (room.max_run + 1) - 1
+  }
+}
+
+proof fn several_rows(room: Room, layout: [LotId], id: Int, start: Int, rows: Int) {
+  require layout.size == room.rows * room.tiles_per_row, has_no_stack(room, layout)
+  require 0 <= start, 2 <= rows, start + rows <= room.rows
+  claim in_run(room, layout, id, start, rows)
+    <= in_run(room, layout, id, start, rows - 2) + room.tiles_per_row
+  claim in_run(room, layout, id, start, rows) + in_run(room, layout, id, start + 1, rows - 2)
+    <= (rows - 1) * room.tiles_per_row
+
+  runs_a_row_apart(room, layout, id, start + rows - 2, 1)
+  runs_a_row_apart(room, layout, id, start, rows - 1)
+  runs_add_up(room, layout, id, start, rows - 2, 1)
+  runs_add_up(room, layout, id, start, rows - 1, 1)
+  runs_add_up(room, layout, id, start + 1, rows - 2, 1)
+}
+
+proof fn runs_add_up(room: Room, layout: [LotId], id: Int, start: Int, first: Int, second: Int) {
+  require layout.size == room.rows * room.tiles_per_row
+  require 0 <= start, 0 <= first, 0 <= second, start + first + second <= room.rows
+  claim in_run(room, layout, id, start, first + second)
+    == in_run(room, layout, id, start, first) + in_run(room, layout, id, start + first, second)
+
+  run_is_slice(room, layout, start, first)
+  run_is_slice(room, layout, start + first, second)
+}
+
+proof fn runs_a_row_apart(room: Room, layout: [LotId], id: Int, start: Int, rows: Int) {
+  require layout.size == room.rows * room.tiles_per_row, has_no_stack(room, layout)
+  require 0 <= start, 0 <= rows, start + rows < room.rows
+  claim in_run(room, layout, id, start, rows) + in_run(room, layout, id, start + 1, rows)
+    <= rows * room.tiles_per_row
+
+  run_is_slice(room, layout, start, rows)
+  run_is_slice(room, layout, start + 1, rows)
+  places_a_row_apart(
+    room,
+    layout,
+    id,
+    start * room.tiles_per_row,
+    (start + rows) * room.tiles_per_row,
+  )
+}
+
+// A lot fills at most one of a place and the place under it.
+proof fn places_a_row_apart(room: Room, layout: [LotId], id: Int, from: Int, to: Int) {
+  spec width = room.tiles_per_row
+
+  require has_no_stack(room, layout), 0 <= from <= to, to + width <= layout.size
+
+  claim tiles_of(id, layout[from..to]) + tiles_of(id, layout[from + width..to + width]) <= to - from
+
+  decreases to - from
+
+  if from < to {
+    places_a_row_apart(room, layout, id, from, to - 1)
+    prove layout[to - 1 + width] != layout[to - 1]
+  }
+}
+
+// What the other lots can't fill, this one has to.
+proof fn others_leave_places(job: Job, rows: Int, id: Int, mosts: [Int]) {
+  require mosts.size == job.lots.size, 0 <= id < mosts.size, 0 <= rows
+  require every each, most in mosts { at_most(job, rows, each, most) }
+  claim at_least(job, rows, id, rows * job.room.tiles_per_row - (mosts.sum() - mosts[id]))
+
+  prove every layout: List<LotId> {
+    every start in 0..=job.room.rows - rows {
+      if is_blended(job, layout) {
+        in_run(job.room, layout, id, start, rows)
+          >= rows * job.room.tiles_per_row - (mosts.sum() - mosts[id])
+      }
+    }
+  } by {
+    run_is_slice(job.room, layout, start, rows)
+    prove every each, most in mosts { in_run(job.room, layout, each, start, rows) <= most }
+    counts_add_up(rows_of(job.room, layout, start, start + rows), id, mosts)
+  }
+}
+
+proof fn counts_add_up(tiles: [LotId], id: Int, mosts: [Int]) {
+  require 0 <= id < mosts.size, every each, most in mosts { tiles_of(each, tiles) <= most }
+  require every tile in tiles { tile < mosts.size }
+  claim tiles.size - tiles_of(id, tiles) <= mosts.sum() - mosts[id]
+  decreases tiles.size
+
+  if tiles.last() is some(last) {
+    counts_add_up(tiles[..tiles.size - 1], id, mosts.with_item_at(last, mosts[last] - 1))
+  }
+}
+
+proof fn when_nothing_fits(job: Job, rows: Int, id: Int, least: Int, most: Int) {
+  require 0 <= rows <= job.room.rows, at_least(job, rows, id, least), at_most(job, rows, id, most)
+  claim if least > most { is_impossible(job) }
+  claim if rows < job.room.rows and 2 * least > rows * job.room.tiles_per_row { is_impossible(job) }
+
+  prove every layout: List<LotId> {
+    if is_blended(job, layout) { least <= in_run(job.room, layout, id, 0, rows) <= most }
+  }
+
+  prove every layout: List<LotId> {
+    if is_blended(job, layout) and rows < job.room.rows {
+      2 * least <= rows * job.room.tiles_per_row
+    }
+  } by {
+    runs_a_row_apart(job.room, layout, id, 0, rows)
+  }
+}
