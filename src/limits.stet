@@ -18,6 +18,12 @@ pub spec fn bounds_floor(job: Job, ranges: [Range]) -> Bool {
   }
 }
 
+// No range allows more of a lot than its boxes hold.
+pub spec fn is_within_stock(job: Job, ranges: [Range]) -> Bool {
+  ranges.size == job.lots.size
+    and every id, lot in job.lots { ranges[id].most <= lot.boxes * lot.tiles_per_box }
+}
+
 // Returns each lot's range for the whole floor, or none if the counts show that there's no good
 // layout. That only happens when one lot holds over half of the stock.
 //
@@ -25,11 +31,12 @@ pub spec fn bounds_floor(job: Job, ranges: [Range]) -> Bool {
 // impossible. It finds the ranges for any run of one row, then of two rows, and so on.
 pub fn floor_ranges(job: Job) -> List<Range>? {
   claim if result is some(found) { bounds_floor(job, found) } else { is_impossible(job) }
+  claim if result is some(found) { is_within_stock(job, found) }
 
   var ranges = List.filled(job.lots.size, Range { least: 0, most: 0 })
   var one_row_shorter = copy ranges
   for rows in 0..job.room.rows {
-    invariant bounds_runs(job, rows, ranges)
+    invariant bounds_runs(job, rows, ranges) and is_within_stock(job, ranges)
     invariant bounds_runs(job, max(rows - 1, 0), one_row_shorter)
 
     longer = try run_ranges(job, rows + 1, one_row_shorter)
@@ -44,6 +51,7 @@ pub fn floor_ranges(job: Job) -> List<Range>? {
 fn run_ranges(job: Job, rows: Int, two_rows_shorter: [Range]) -> List<Range>? {
   proved require 1 <= rows <= job.room.rows, bounds_runs(job, max(rows - 2, 0), two_rows_shorter)
   claim if result is some(found) { bounds_runs(job, rows, found) } else { is_impossible(job) }
+  claim if result is some(found) { is_within_stock(job, found) }
 
   places = rows * job.room.tiles_per_row
   mosts = List.filled_by(job.lots.size, id => {
@@ -63,6 +71,7 @@ fn run_ranges(job: Job, rows: Int, two_rows_shorter: [Range]) -> List<Range>? {
   var ranges = List<Range>()
   for id, most in mosts {
     invariant ranges.size == id
+    invariant every done, range in ranges { range.most == mosts[done] }
     invariant every done, range in ranges {
       at_least(job, rows, done, range.least) and at_most(job, rows, done, range.most)
     }

@@ -165,7 +165,7 @@ fn check_share(job: Job, layout: [LotId], id: LotId) -> Bool {
   highest - lowest <= lot.tiles_per_box * job.stock
 }
 
-proof fn excess_of_run(job: Job, lot: Lot, id: Int, layout: [LotId], start: Int, end: Int) {
+pub proof fn excess_of_run(job: Job, lot: Lot, id: Int, layout: [LotId], start: Int, end: Int) {
   require layout.size == job.room.rows * job.room.tiles_per_row, 0 <= start <= end <= job.room.rows
   claim excess(job, lot, id, rows_of(job.room, layout, start, end))
     == excess(job, lot, id, rows_of(job.room, layout, 0, end))

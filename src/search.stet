@@ -3,9 +3,12 @@
 // An attempt only skips what breaks a rule, so one that runs out of choices shows that there's no
 // layout. But a bad start can take very long to undo, so a slow attempt makes way for a new
 // pattern.
-import ./job { Job, Lot, LotId }
+part proofs/fitting, proofs/found
+
+import ./job { Job, Lot, LotId, Room }
 import ./limits { Range }
 import ./pattern { Pattern }
+import ./rules { excess, is_blended, rows_of, tiles_of }
 
 pub type Outcome = found(List<LotId>) | impossible | gave_up
 
@@ -13,6 +16,8 @@ pub type Outcome = found(List<LotId>) | impossible | gave_up
 pub fn usual_steps(job: Job) -> Int { 10_000_000 + 20 * job.room.area() }
 
 pub fn find_layout(job: Job, max_steps: Int) -> Outcome {
+  claim if result is :found(layout) { is_blended(job, layout) }
+
   ranges = limits.floor_ranges(job) else return :impossible
   var attempt = 0, steps_left = max_steps
   while steps_left > 0 {
@@ -31,12 +36,22 @@ pub fn find_layout(job: Job, max_steps: Int) -> Outcome {
 }
 
 fn run_attempt(job: Job, ranges: [Range], pattern: Pattern, steps: Int) -> Outcome {
+  proved require limits.is_within_stock(job, ranges)
+  claim if result is :found(layout) { is_blended(job, layout) }
+
   var floor = Floor(job, ranges)
   var taken_up: LotId? = none
   for _ in 0..steps {
+    invariant floor.job == job and floor.ranges == ranges and floor.is_up_to_date()
+    invariant all_fit(job, ranges, floor.layout)
+
     if floor.next_choice(pattern, after: taken_up) is some(id) {
       floor.lay(id)
-      if floor.layout.size == job.room.area() { return :found(floor.layout) }
+      if floor.layout.size == job.room.area() {
+        proof full_floor_is_blended(job, ranges, floor.layout)
+        return :found(floor.layout)
+      }
+
       taken_up = none
     } else {
       if floor.layout.is_empty() { return :impossible }
@@ -75,7 +90,10 @@ fn Leeway.new(job: Job, lot: Lot, row: Int, lowest_excess: Int, highest_excess: 
 }
 
 // A lot that has to finish above its share can't fall as far below it on the way, and vice versa.
-fn first_leeway(job: Job, lot: Lot, range: Range) -> Leeway {
+fn first_leeway(job: Job, ranges: [Range], id: LotId) -> Leeway {
+  claim is_leeway(job, ranges, [], id, result)
+
+  (lot, range) = (job.lots[id], ranges[id])
   share = job.room.area() * lot.tiles()
   lowest_excess = min(range.most * job.stock - share, 0)
   highest_excess = max(range.least * job.stock - share, 0)
@@ -83,24 +101,35 @@ fn first_leeway(job: Job, lot: Lot, range: Range) -> Leeway {
 }
 
 fn Floor.new(job: Job, ranges: [Range]) -> Floor {
-  Floor {
-    job,
-    ranges,
-    laid: List.filled(job.lots.size, 0),
-    leeways: [List.filled_by(job.lots.size, id => first_leeway(job, job.lots[id], ranges[id]))],
-  }
+  proved require ranges.size == job.lots.size
+  claim result.job == job and result.ranges == ranges and result.layout.is_empty()
+  claim result.is_up_to_date()
+
+  first_row = List.filled_by(job.lots.size, id => first_leeway(job, ranges, id))
+  prove are_row_leeways(job, ranges, [], first_row)
+
+  Floor { job, ranges, laid: List.filled(job.lots.size, 0), leeways: [first_row] }
 }
 
 // The most wanted lot that fits in the next place. After one has been tried there, it's the next
 // most wanted.
 fn Floor.next_choice(self, pattern: Pattern, after: LotId?) -> LotId? {
+  proved require @is_up_to_date()
+  claim if result is some(id) { fits(@job, @ranges, @layout, id) }
+
   tried = after.map(id => @rank(pattern, id))
   places_left = @job.room.tiles_per_row - @layout.size % @job.room.tiles_per_row
   var owed_in_all = 0
-  for id in 0..@laid.size { owed_in_all += @owed_to_row(id) }
+  for id in 0..@laid.size {
+    invariant owed_in_all == owed_by_lots(@job, @ranges, @layout, id)
+
+    owed_in_all += @owed_to_row(id)
+  }
 
   var best: (Int, LotId)? = none
   for id in 0..@laid.size {
+    invariant if best is some(so_far) { fits(@job, @ranges, @layout, so_far.1) }
+
     leaves_space = owed_in_all - min(@owed_to_row(id), 1) < places_left
     if not leaves_space or not @has_tile_to_spare(id) or not @suits_neighbors(id) { continue }
 
@@ -118,12 +147,24 @@ fn Floor.rank(self, pattern: Pattern, id: LotId) -> (Int, LotId) {
   (pattern.preference(@layout.size, id, @laid[id]), id)
 }
 
-fn Floor.row_range(self, id: LotId) -> Range { @leeways[@leeways.size - 1][id].laid_by_end_of_row }
+fn Floor.row_range(self, id: LotId) -> Range {
+  proved require @is_up_to_date(), id < @job.lots.size
+  claim result.least == row_least(@job, @ranges, @layout, id)
+  claim result.most == row_most(@job, @ranges, @layout, id)
+
+  @leeways[@leeways.size - 1][id].laid_by_end_of_row
+}
 
 // How many more tiles of a lot this row has to get.
-fn Floor.owed_to_row(self, id: LotId) -> Int { max(@row_range(id).least - @laid[id], 0) }
+fn Floor.owed_to_row(self, id: LotId) -> Int {
+  proved require @is_up_to_date(), id < @job.lots.size
+
+  max(@row_range(id).least - @laid[id], 0)
+}
 
 fn Floor.has_tile_to_spare(self, id: LotId) -> Bool {
+  proved require @is_up_to_date(), id < @job.lots.size
+
   @laid[id] < min(@row_range(id).most, @ranges[id].most)
 }
 
@@ -139,15 +180,31 @@ fn Floor.run_length_with(self, id: LotId) -> Int {
 fn Floor.is_between_rows(self) -> Bool { @layout.size % @job.room.tiles_per_row == 0 }
 
 fn Floor.lay(edit self, id: LotId) {
+  proved require @is_up_to_date()
+  claim @job == old @job and @ranges == old @ranges and @layout == old @layout + [id]
+  claim @is_up_to_date()
+
+  proof next_place(@job.room, @layout.size)
   @run_lengths.push(@run_length_with(id))
   @layout.push(id)
+  prove @layout[..@layout.size - 1] == old @layout
   @laid[id] += 1
   if @is_between_rows() {
     @leeways.push(List.filled_by(@laid.size, each => @next_leeway(each)))
+    prove are_row_leeways(@job, @ranges, @layout, @leeways[@leeways.size - 1])
+    prove identical(@leeways[..@leeways.size - 1], old @leeways)
   }
 }
 
 fn Floor.next_leeway(self, id: LotId) -> Leeway {
+  proved require @job.lots.size == @laid.size == @ranges.size
+  proved require id < @laid.size, @laid[id] == tiles_of(id, @layout)
+  proved require @layout.size > 0, @layout.size % @job.room.tiles_per_row == 0
+  proved require are_leeways(@job, @ranges, @layout[..@layout.size - 1], @leeways)
+  claim is_leeway(@job, @ranges, @layout, id, result)
+
+  proof next_place(@job.room, @layout.size - 1)
+
   lot = @job.lots[id]
   row = @leeways.size
   before = @leeways[row - 1][id]
@@ -157,6 +214,10 @@ fn Floor.next_leeway(self, id: LotId) -> Leeway {
 
 // Removes the last tile, and returns its lot.
 fn Floor.take_up(edit self) -> LotId {
+  proved require @is_up_to_date()
+  claim @job == old @job and @ranges == old @ranges and old @layout == @layout + [result]
+  claim @is_up_to_date()
+
   if @is_between_rows() { _ = @leeways.pop() }
   _ = @run_lengths.pop()
   id = @layout.pop() else panic("there's a tile to take up")
