@@ -5,19 +5,24 @@
 // when a lot needs nearly half of the floor. So the floor is also colored like a checkerboard, and
 // the largest lot keeps to the dark places, and the next largest to the light ones.
 import random
-import ./job { Job, LotId, Room }
+import ./job { Job, LotId, Room, max_tiles }
 import ./limits { Range }
 
 pub type Pattern {
   room: Room,
-  dark_in_first_row: Int,  // Each later row is the opposite of the one before.
-  targets: List<Int>,
-  head_starts: List<Int>,  // How many tiles each lot tries to stay ahead of its target, or behind.
+  dark_in_first_row: Tiles,  // Each later row is the opposite of the one before.
+  targets: List<Tiles>,
+  // How many tiles each lot tries to stay ahead of its target, or behind.
+  head_starts: List<Tiles>,
   dark_lot: LotId,
   light_lot: LotId?,
   seed: Int,
-  jitter: Int,  // How many tiles' worth of chance goes into each choice.
-}
+  jitter: Jitter,  // How many tiles' worth of chance goes into each choice.
+} where room.area() <= max_tiles, targets.size <= max_tiles, head_starts.size == targets.size
+
+// These limits keep a preference from overflowing.
+type Tiles = Int where -max_tiles <= it <= max_tiles
+type Jitter = Int where 0 <= it <= 3
 
 type Color = dark | light
 
@@ -30,7 +35,7 @@ pub fn Pattern.new(job: Job, ranges: [Range], attempt: Int) -> Pattern {
     rng.between(choices.least, if attempt == 0 { choices.least } else { choices.most })
   dark_places = room.rows / 2 * room.tiles_per_row + room.rows % 2 * dark_in_first_row
   targets = fair_targets(job, ranges, dark_places)
-  head_starts = job.lots.map(lot => {
+  head_starts: List<Tiles> = job.lots.map(lot => {
     if attempt % 2 == 0 { 0 } else { rng.between(-lot.tiles_per_box, lot.tiles_per_box) }
   })
 
@@ -39,7 +44,7 @@ pub fn Pattern.new(job: Job, ranges: [Range], attempt: Int) -> Pattern {
   Pattern {
     room,
     dark_in_first_row,
-    targets,
+    targets: targets.map(target => Tiles(target)),
     head_starts,
     dark_lot: largest_first[0],
     light_lot: largest_first.get(1),
@@ -79,8 +84,16 @@ fn fair_targets(job: Job, ranges: [Range], dark_places: Int) -> List<Int> {
   targets
 }
 
+// Whether `preference` can be asked about these.
+pub spec fn Pattern.covers(self, place: Int, id: Int, laid: Int) -> Bool {
+  0 <= laid <= place < @room.rows * @room.tiles_per_row and 0 <= id < @targets.size
+}
+
 // How much a lot that has laid some tiles is wanted in a place. The highest is tried first.
 pub fn Pattern.preference(self, place: Size, id: LotId, laid: Int) -> Int {
+  require 0 <= laid <= place < @room.area(), id < @targets.size
+  claim never panics
+
   if @home_of(id) is some(home) {
     if @color_of(place) != home { return Int.min_value() }
     places_left = @count_before(@room.area(), home) - @count_before(place, home)

@@ -21,6 +21,7 @@ pub type NoPlan = impossible | gave_up
 // Fails with `gave_up` if the search takes more than `max_steps`.
 pub fn Plan.new(job: Job, max_steps: Int) -> Plan {
   claim if succeeds { result.job == job }
+  claim if fails :impossible { rules.is_impossible(job) }
   claim rules.check never returned false  // So the panic below is never reached.
 
   layout = match search.find_layout(job, max_steps) {

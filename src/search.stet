@@ -3,12 +3,12 @@
 // An attempt only skips what breaks a rule, so one that runs out of choices shows that there's no
 // layout. But a bad start can take very long to undo, so a slow attempt makes way for a new
 // pattern.
-part proofs/fitting, proofs/found
+part proofs/fitting, proofs/found, proofs/impossible
 
 import ./job { Job, Lot, LotId, Room }
 import ./limits { Range }
 import ./pattern { Pattern }
-import ./rules { excess, is_blended, rows_of, tiles_of }
+import ./rules { excess, is_blended, is_impossible, rows_of, tiles_of }
 
 pub type Outcome = found(List<LotId>) | impossible | gave_up
 
@@ -17,6 +17,7 @@ pub fn usual_steps(job: Job) -> Int { 10_000_000 + 20 * job.room.area() }
 
 pub fn find_layout(job: Job, max_steps: Int) -> Outcome {
   claim if result is :found(layout) { is_blended(job, layout) }
+  claim if result is :impossible { is_impossible(job) }
 
   ranges = limits.floor_ranges(job) else return :impossible
   var attempt = 0, steps_left = max_steps
@@ -36,16 +37,24 @@ pub fn find_layout(job: Job, max_steps: Int) -> Outcome {
 }
 
 fn run_attempt(job: Job, ranges: [Range], pattern: Pattern, steps: Int) -> Outcome {
-  proved require limits.is_within_stock(job, ranges)
+  proved require limits.is_within_stock(job, ranges), limits.bounds_floor(job, ranges)
   claim if result is :found(layout) { is_blended(job, layout) }
+  claim if result is :impossible { is_impossible(job) }
 
   var floor = Floor(job, ranges)
   var taken_up: LotId? = none
   for _ in 0..steps {
     invariant floor.job == job and floor.ranges == ranges and floor.is_up_to_date()
-    invariant all_fit(job, ranges, floor.layout)
+    invariant all_fit(job, ranges, floor.layout) and floor.layout.size < job.room.area()
+    invariant skips_only_dead_ends(job, pattern, floor.layout)
+    invariant if taken_up is some(id) {
+      is_dead_end(job, floor.layout + [id])
+        and skips_only_dead_ends(job, pattern, floor.layout + [id])
+    }
 
-    if floor.next_choice(pattern, after: taken_up) is some(id) {
+    choice = floor.next_choice(pattern, after: taken_up)
+    proof next_choice_is_safe(job, ranges, pattern, floor.layout, taken_up, choice)
+    if choice is some(id) {
       floor.lay(id)
       if floor.layout.size == job.room.area() {
         proof full_floor_is_blended(job, ranges, floor.layout)
@@ -116,6 +125,7 @@ fn Floor.new(job: Job, ranges: [Range]) -> Floor {
 fn Floor.next_choice(self, pattern: Pattern, after: LotId?) -> LotId? {
   proved require @is_up_to_date()
   claim if result is some(id) { fits(@job, @ranges, @layout, id) }
+  claim is_best_left(@job, @ranges, pattern, @layout, after, @laid.size, result)
 
   tried = after.map(id => @rank(pattern, id))
   places_left = @job.room.tiles_per_row - @layout.size % @job.room.tiles_per_row
@@ -128,7 +138,11 @@ fn Floor.next_choice(self, pattern: Pattern, after: LotId?) -> LotId? {
 
   var best: (Int, LotId)? = none
   for id in 0..@laid.size {
-    invariant if best is some(so_far) { fits(@job, @ranges, @layout, so_far.1) }
+    invariant if best is some(so_far) {
+      fits(@job, @ranges, @layout, so_far.1) and so_far.0 == preference(pattern, @layout, so_far.1)
+    }
+
+    invariant is_best_left(@job, @ranges, pattern, @layout, after, id, best?.1)
 
     leaves_space = owed_in_all - min(@owed_to_row(id), 1) < places_left
     if not leaves_space or not @has_tile_to_spare(id) or not @suits_neighbors(id) { continue }
@@ -144,6 +158,9 @@ fn Floor.next_choice(self, pattern: Pattern, after: LotId?) -> LotId? {
 
 // The id breaks ties, so that every lot gets its turn.
 fn Floor.rank(self, pattern: Pattern, id: LotId) -> (Int, LotId) {
+  proved require @is_up_to_date()
+  claim result.0 == preference(pattern, @layout, id) and result.1 == id
+
   (pattern.preference(@layout.size, id, @laid[id]), id)
 }
 

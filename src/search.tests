@@ -1,4 +1,4 @@
-import ./helpers { any_good_layout, job_of, likely_job, obeys_spec, small_jobs }
+import ./helpers { any_good_layout, job_of, job_with_layout, likely_job, obeys_spec, small_jobs }
 
 fn search(job: Job) -> Outcome { find_layout(job, usual_steps(job)) }
 
@@ -21,6 +21,10 @@ test "a likely job gets a layout, unless its counts rule that out" {
     job = likely_job(seed)
     expect is_solved(job) or limits.floor_ranges(job) is none
   }
+}
+
+test "a job that's made to fit a crowded floor gets a layout" {
+  for seed in 0..1000 { expect is_solved(job_with_layout(seed).0) }
 }
 
 test "jobs with no slack are solved" {
