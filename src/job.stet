@@ -14,7 +14,10 @@ pub data Room {
 
 pub fn Room.area(self) -> Int { @rows * @tiles_per_row }
 
-pub data Lot { name: Text, boxes: Count, tiles_per_box: Count }
+// The row map separates names by spaces, so each has to be one word, and look like one.
+pub type Name = Text where is_word(it), it.chars.all(c => is_visible(c))
+
+pub data Lot { name: Name, boxes: Count, tiles_per_box: Count }
 
 pub fn Lot.tiles(self) -> Int { @boxes * @tiles_per_box }
 
@@ -27,6 +30,8 @@ pub type Job {
   pub readonly stock: Count,  // The tiles in all of the boxes.
 }
   claim @stock == @lots.sum(lot => lot.boxes * lot.tiles_per_box)
+  claim @stock >= @room.rows * @room.tiles_per_row
+  claim @lots.all_distinct(lot => lot.name)  // So a name on the map stands for just one lot.
 
 pub type BadJob =
   | malformed_lot(Text)
@@ -51,9 +56,15 @@ pub fn BadJob.message(self) -> Text {
 
 pub fn Job.new(room: Room, take lots: List<Lot>) -> Job {
   claim if succeeds { result.room == room and result.lots == old lots }
+  claim if fails :too_few_tiles(_, _) {
+    (old lots).sum(lot => lot.boxes * lot.tiles_per_box) < room.rows * room.tiles_per_row
+  }
 
   var names = Set<Text>(), stock = 0
-  for lot in lots {
+  for at, lot in lots {
+    invariant every earlier in 0..at { names.has(unicode.name_key(lots[earlier].name)) }
+    invariant lots[..at].all_distinct(each => each.name)
+
     key = unicode.name_key(lot.name)
     if names.has(key) { fail BadJob.repeated_name(lot.name) }
     names.add(key)
@@ -66,20 +77,31 @@ pub fn Job.new(room: Room, take lots: List<Lot>) -> Job {
   Job { room, lots, stock }
 }
 
+// The text is the lot's name, a colon, its number of boxes, an x, and the tiles in each box.
+pub spec fn spells_lot(text: [u8], lot: Lot) -> Bool {
+  amounts = text.strip_prefix(lot.name.bytes + ":") else return false
+  (boxes, some(tiles)) = amounts.cut('x') else return false
+  boxes.parse_digits(10) == lot.boxes and tiles.parse_digits(10) == lot.tiles_per_box
+}
+
 // Reads a lot such as "A:4x10", which is 4 boxes of 10 tiles.
 pub fn parse_lot(text: Str) -> Lot {
+  claim if succeeds { spells_lot(text, result) }
+
   (name, some(amounts)) = text.cut_last(':') else fail BadJob.malformed_lot(text)
   (boxes, some(tiles)) = amounts.cut('x') else fail BadJob.malformed_lot(text)
-  if name.is_empty() or not name.chars.all(c => is_visible(c)) { fail BadJob.bad_name(text) }
 
   Lot {
-    name,
+    name: Name.of(name) else fail BadJob.bad_name(text),
     boxes: parse_count(boxes) else fail BadJob.bad_count(text),
     tiles_per_box: parse_count(tiles) else fail BadJob.bad_count(text),
   }
 }
 
-// The row map separates names by spaces, so each has to look like one word.
+fn is_word(text: Str) -> Bool {
+  not text.is_empty() and text.bytes.all(byte => not byte.is_space())
+}
+
 fn is_visible(c: Char) -> Bool {
   unicode.is_printable(c) and not c.is_space() and not unicode.is_default_ignorable(c)
 }

@@ -90,6 +90,12 @@ test "a mistake in the job is explained, and exits with 2" {
   with_tool(() => {
     expect run_command("{room} A:2x6 B")
       == failure(2, "\"B\" isn't a lot: write NAME:BOXESxTILES, as in A:4x10")
+    expect run_command("{room} A:2x6 B:0x6")
+      == failure(2, "\"B:0x6\": boxes and tiles per box are whole numbers from 1 to 1,000,000,000")
+    expect run_command("{room} A:2x6 :2x6")
+      == failure(2, "\":2x6\": a lot needs a name, with no spaces or invisible characters")
+    expect run_command("{room} A:2x6 B:1000000x1000")
+      == failure(2, "the boxes hold more than 1,000,000,000 tiles")
     expect run_command("{room} A:2x6 A:2x6") == failure(2, "lot A is given twice")
     expect run_command("{room} A:2x6 B:1x6")
       == failure(2, "the room needs 24 tiles, but the boxes hold only 18")
