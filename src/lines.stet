@@ -1,4 +1,4 @@
-// Text that's built a line at a time, and how a reader takes it apart again.
+// Text that's built a word or a line at a time, and how a reader takes it apart again.
 
 pub spec fn is_whole_lines(text: [u8]) -> Bool { text.is_empty() or text[text.size - 1] == '\n' }
 
@@ -29,5 +29,39 @@ pub proof fn lines_join(first: [u8], second: [u8]) {
     parts_join(body, '\n', second)
     parts_join(body, '\n', [])
     prove first == body + ['\n'] + [] and first + second == body + ['\n'] + second
+  }
+}
+
+pub fn add_word(edit line: Text, spaces: Int, word: Str) {
+  require spaces > 0
+  proved require word.size > 0, every byte in word.bytes { not byte.is_space() }
+  claim line.word_list() == (old line).word_list() + [word.bytes]
+  claim line.has('\n') == (old line).has('\n')
+
+  gap = " ".repeat(spaces)
+  proof one_more_word(line, gap, word)
+  line.add(gap)
+  line.add(word)
+}
+
+proof fn one_more_word(line: [u8], gap: [u8], word: [u8]) {
+  require gap.size > 0, every byte in gap { byte == ' ' }
+  require word.size > 0, every byte in word { not byte.is_space() }
+  claim (line + gap + word).word_list() == line.word_list() + [word]
+  decreases line.size
+
+  spec whole = line + gap + word
+  spec start = line.word_start(0)
+  if start == line.size {
+    prove whole.word_start(0) == line.size + gap.size
+    prove whole.word_end(line.size + gap.size + 1) == whole.size
+    prove whole[line.size + gap.size..whole.size] == word
+  } else {
+    spec end = line.word_end(start + 1)
+    prove whole.word_start(0) == start
+    prove whole[line.size] == ' '
+    prove whole.word_end(start + 1) == end
+    prove whole[start..end] == line[start..end] and whole[end..] == line[end..] + gap + word
+    one_more_word(line[end..], gap, word)
   }
 }

@@ -1,11 +1,49 @@
 // A plan in words, for the setter and the helper.
 import unicode
 import ./job { Room }
-import ./lines { add_line, is_whole_lines, lines_of }
+import ./lines { add_line, add_word, is_whole_lines, lines_of }
 import ./plan { Plan }
 import ./pulls { Pull }
 
+const map_heading = "Row map (lay from row 1, each row from tile 1)"
 const sequence_heading = "Box pull sequence (use up a lot's open box before its next one)"
+
+// The text is the map, a blank line and the pull sequence.
+pub spec fn shows_plan(plan: Plan, text: [u8]) -> Bool {
+  lines = lines_of(text)
+  blank = plan.job.room.rows + 2
+  is_whole_lines(text)
+    and blank < lines.size
+    and shows_layout(plan, lines[..blank])
+    and lines[blank].is_empty()
+    and lists_pulls(plan, lines[blank + 1..])
+}
+
+// After a heading and the tiles' numbers, there's a line for each row, in order, and nothing else.
+spec fn shows_layout(plan: Plan, lines: [List<u8>]) -> Bool {
+  lines.size == plan.job.room.rows + 2
+    and lines[0] == map_heading
+    and numbers_tiles(plan.job.room.tiles_per_row, lines[1].word_list())
+    and every row in 1..=plan.job.room.rows {
+      shows_row(plan, row, plan.job.room.tiles_per_row, lines[row + 1].word_list())
+    }
+}
+
+spec fn numbers_tiles(tiles: Int, words: [List<u8>]) -> Bool {
+  words.size == tiles + 1 and every at, word in words {
+    word == if at == 0 { "Tile".bytes } else { signed_decimal(at) }
+  }
+}
+
+// The words are "Row", its number, and the name of the lot in each of its first `tiles` places.
+spec fn shows_row(plan: Plan, row: Int, tiles: Int, words: [List<u8>]) -> Bool {
+  words.size == tiles + 2
+    and words.first_items(2) == ["Row".bytes, signed_decimal(row)]
+    and every tile in 1..=tiles {
+      plan.layout.get(place_of(plan.job.room, row, tile)) is some(id)
+        and words[tile + 1] == plan.job.lots[id].name
+    }
+}
 
 // After a heading, there's a numbered line for each pull, in order, and nothing else.
 pub spec fn lists_pulls(plan: Plan, lines: [List<u8>]) -> Bool {
@@ -36,22 +74,88 @@ spec fn place_of(room: Room, row: Int, tile: Int) -> Int {
 
 // What the setter reads.
 pub fn whole_plan(plan: Plan) -> Text {
+  claim shows_plan(plan, result)
   claim result.ends_with(pull_sequence(plan))
 
-  row_map(plan) + "\n" + pull_sequence(plan)
+  var text = row_map(plan)
+  add_line(edit text, "")
+  sequence = pull_sequence(plan)
+  proof lines.lines_join(text, sequence)
+  text + sequence
 }
 
 fn row_map(plan: Plan) -> Text {
-  width = plan.job.room.tiles_per_row
-  var cells: List<List<Text>> = [
-    List.filled_by(width + 1, at => if at == 0 { "Tile" } else { "{at}" }),
-  ]
-  for at, row in plan.layout.chunks(width) {
-    label: List<Text> = ["Row {at + 1}"]
-    cells.push(label + row.map(id => Text(plan.job.lots[id].name)))
+  claim is_whole_lines(result) and shows_layout(plan, lines_of(result))
+
+  columns = Columns(plan)
+  var text = ""
+  add_line(edit text, map_heading)
+  add_line(edit text, number_line(plan, columns))
+  for done in 0..plan.job.room.rows {
+    invariant is_whole_lines(text) and lines_of(text).size == done + 2
+    invariant lines_of(text)[0] == map_heading
+    invariant numbers_tiles(plan.job.room.tiles_per_row, lines_of(text)[1].word_list())
+    invariant every row in 1..=done {
+      shows_row(plan, row, plan.job.room.tiles_per_row, lines_of(text)[row + 1].word_list())
+    }
+
+    add_line(edit text, row_line(plan, columns, done + 1))
   }
 
-  "Row map (lay from row 1, each row from tile 1)\n" + unicode.format_table(cells, [])
+  text
+}
+
+const gap = 2  // The spaces between two columns.
+
+// How wide the parts of the map are on a terminal.
+type Columns {
+  label: Int,
+  tiles: List<Int>,  // For each position in a row, the widest of its number and its names.
+  names: List<Int>,  // For each lot.
+}
+
+fn Columns.new(plan: Plan) -> Columns {
+  names = plan.job.lots.map(lot => unicode.display_width(lot.name))
+  var tiles = List.filled_by(plan.job.room.tiles_per_row, at => Int("{at + 1}".size))
+  for row in plan.layout.chunks(plan.job.room.tiles_per_row) {
+    for at, id in row { tiles[at] = max(tiles[at], names[id]) }
+  }
+
+  Columns { label: "Row {plan.job.room.rows}".size, tiles, names }
+}
+
+fn number_line(plan: Plan, columns: Columns) -> Text {
+  claim numbers_tiles(plan.job.room.tiles_per_row, result.word_list()) and not result.has('\n')
+
+  var line = "Tile"
+  var spaces = columns.label - line.size + gap
+  for at in 0..plan.job.room.tiles_per_row {
+    invariant numbers_tiles(at, line.word_list()) and not line.has('\n')
+
+    number = "{at + 1}"
+    add_word(edit line, spaces, number)
+    spaces = columns.tiles[at] - number.size + gap
+  }
+
+  line
+}
+
+fn row_line(plan: Plan, columns: Columns, row: Int) -> Text {
+  claim shows_row(plan, row, plan.job.room.tiles_per_row, result.word_list())
+    and not result.has('\n')
+
+  width = plan.job.room.tiles_per_row
+  var line = "Row"
+  add_word(edit line, 1, "{row}")
+  var spaces = columns.label - line.size + gap
+  for at, id in plan.layout[(row - 1) * width..row * width] {
+    invariant shows_row(plan, row, at, line.word_list()) and not line.has('\n')
+
+    add_word(edit line, spaces, plan.job.lots[id].name)
+    spaces = columns.tiles[at] - columns.names[id] + gap
+  }
+
+  line
 }
 
 // What the helper reads. It has to make sense without the map.

@@ -64,3 +64,19 @@ test "boxes that the floor doesn't need are listed as spares" {
     "3. Lot A, box 2: spare, not needed for the floor",
   ]
 }
+
+test "the map is lined up as a plain table would be" {
+  names = each(["A", "B", "C"], ["4471", "色", "e\u{301}"], ["👍🏽", "Row", "a-long-name"])
+  room = job.Room { rows: each(1, 9, 10), tiles_per_row: each(1, 9, 12), max_run: 2 }
+  plan = plan_for(Job(room, names.map(name => job.parse_lot("{name}:4x10"))))
+
+  var cells: List<List<Text>> = [
+    List.filled_by(room.tiles_per_row + 1, at => if at == 0 { "Tile" } else { "{at}" }),
+  ]
+  for at, row in plan.layout.chunks(room.tiles_per_row) {
+    label: List<Text> = ["Row {at + 1}"]
+    cells.push(label + row.map(id => "{names[id]}"))
+  }
+
+  expect row_map(plan).lines()[1..] == unicode.format_table(cells, []).lines()
+}
