@@ -3,15 +3,45 @@ import io
 import system
 import user
 import ./job { Count, Job, Room }
+import ./lines
 import ./plan { Plan }
 import ./report
+import ./rules
 import ./search
+
+// Apart from the help, nothing is printed but one plan, for the job on the command line.
+claim never uses Stdout except [io.write_stdout, cli.read, cli.report]
+
+claim before io.write_stdout(printed) {
+  io.write_stdout never called and any cli.read<Options>(_, _, _, _, _) returned options {
+    any Plan.new(_, _) returned planned {
+      asks_for(options, planned.job) and report.shows_plan(planned, printed)
+    }
+  }
+}
 
 // Nothing is copied but the pull sequence of a plan, and only once that plan has been printed with
 // the same sequence at its end.
 claim before user.any_copy(copied) {
   any report.pull_sequence(_) returned sequence { copied == sequence }
     and any io.write_stdout(printed) returned _ { printed.ends_with(copied) }
+}
+
+// The copied lines list the pulls of the plan that was printed.
+claim before user.any_copy(copied) {
+  any Plan.new(_, _) returned planned {
+    report.lists_pulls(planned, lines.lines_of(copied))
+      and any io.write_stdout(printed) returned _ { report.shows_plan(planned, printed) }
+  }
+}
+
+// The job on the command line is only called impossible if it is.
+claim before plan.NoPlan.message(reason, _) {
+  any cli.read<Options>(_, _, _, _, _) returned options {
+    any Plan.new(wanted, _) failed {
+      asks_for(options, wanted) and (reason is :gave_up or rules.is_impossible(wanted))
+    }
+  }
 }
 
 // Plans how to blend tile dye lots across a floor, and the order in which to pull the boxes.
@@ -28,7 +58,17 @@ type Lots = List<Text> where it.size > 0
 
 Options is cli.Cli { lots as "LOT" }
 
+spec fn asks_for(options: Options, wanted: Job) -> Bool {
+  wanted.room.rows == options.rows
+    and wanted.room.tiles_per_row == options.tiles_per_row
+    and wanted.room.max_run == options.max_run
+    and wanted.lots.size == options.lots.size
+    and every id, lot in wanted.lots { job.spells_lot(options.lots[id], lot) }
+}
+
 fn read_job(options: Options) -> Job {
+  claim if succeeds { asks_for(options, result) }
+
   Options { rows, tiles_per_row, max_run, lots } = options
   Job(Room { rows, tiles_per_row, max_run }, lots.map(lot => job.parse_lot(lot)))
 }
@@ -44,6 +84,8 @@ fn complain(exit_code: u8, message: Str) -> u8 {
 }
 
 fn main() -> u8 {
+  claim (result == 0) == (user.any_copy returned true)
+
   options = cli.read<Options>("dyelot") catch e { return cli.report(e) }
   wanted = read_job(options) catch e { return complain(2, e.message()) }
   steps = search.usual_steps(wanted)
