@@ -41,3 +41,32 @@ test "giving up isn't worded as a certainty" {
     == "the search gave up without a plan, though there may be one. "
       + "Small boxes leave little slack in the shares, so try another mix of boxes."
 }
+
+test "numbers at their limits don't overflow" {
+  most = job.max_tiles
+  lots: List<(Int, Int)> =
+    each([(1, most / 2), (1, most / 2)], [(1, most - 2), (1, 2)], [(3, most / 10), (7, most / 10)])
+  act_out(plan_for(job_of(each(1, 2), each(1, 2), each(1, most), lots)))
+}
+
+test "a tiny lot can't stand in for more than a box over its share" {
+  expect plan_for(job_of(2, 2, 1, [(1, job.max_tiles - 2), (2, 1)])) fails :impossible
+}
+
+type Few = Int where 1 <= it <= 4
+type Kinds = List<(Few, Few)> where 1 <= it.size <= 5
+
+test "any small job is planned, or has no good layout" (
+  rows: Few,
+  width: Few,
+  max_run: Few,
+  kinds: Kinds,
+) {
+  lots = kinds.map(((boxes, size)) => (Int(boxes), Int(size)))
+  job = job_of(rows, width, max_run, lots) catch :too_few_tiles(_, _) { return }
+  if helpers.any_good_layout(job) is none {
+    expect plan_for(job) fails :impossible
+  } else {
+    act_out(plan_for(job))
+  }
+}
