@@ -36,7 +36,10 @@ pub fn floor_ranges(job: Job) -> List<Range>? {
   var ranges = List.filled(job.lots.size, Range { least: 0, most: 0 })
   var one_row_shorter = copy ranges
   for rows in 0..job.room.rows {
+    // The ranges hold for every run of that many rows, wherever it is on a good floor.
     invariant bounds_runs(job, rows, ranges) and is_within_stock(job, ranges)
+
+    // Likewise for runs that are one row shorter.
     invariant bounds_runs(job, max(rows - 1, 0), one_row_shorter)
 
     longer = try run_ranges(job, rows + 1, one_row_shorter)
@@ -72,15 +75,11 @@ fn run_ranges(job: Job, rows: Int, two_rows_shorter: [Range]) -> List<Range>? {
   for id, most in mosts {
     invariant ranges.size == id
     invariant every done, range in ranges { range.most == mosts[done] }
-    invariant every done, range in ranges {
-      at_least(job, rows, done, range.least) and at_most(job, rows, done, range.most)
-    }
 
     left_by_others = places - (all_at_most - most)
     least = max(near_share(job, job.lots[id], places).least, left_by_others)
     proof share_is_bound(job, rows, id, near_share(job, job.lots[id], places))
     proof others_leave_places(job, rows, id, mosts)
-    prove at_least(job, rows, id, least)
     proof when_nothing_fits(job, rows, id, least, most)
     if least > most { return none }
 

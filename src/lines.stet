@@ -14,7 +14,6 @@ pub fn add_line(edit text: Text, line: Str) {
   claim is_whole_lines(text) and lines_of(text) == lines_of(old text) + [line.bytes]
 
   proof lines_join(text, line.bytes + "\n")
-  proof parts_join(line, '\n', [])
 
   text.add(line)
   text.push('\n')
@@ -23,13 +22,6 @@ pub fn add_line(edit text: Text, line: Str) {
 pub proof fn lines_join(first: [u8], second: [u8]) {
   require is_whole_lines(first)
   claim lines_of(first + second) == lines_of(first) + lines_of(second)
-
-  if not first.is_empty() {
-    spec body = first[..first.size - 1]
-    parts_join(body, '\n', second)
-    parts_join(body, '\n', [])
-    prove first == body + ['\n'] + [] and first + second == body + ['\n'] + second
-  }
 }
 
 pub fn add_word(edit line: Text, spaces: Int, word: Str) {
@@ -50,18 +42,9 @@ proof fn one_more_word(line: [u8], gap: [u8], word: [u8]) {
   claim (line + gap + word).word_list() == line.word_list() + [word]
   decreases line.size
 
-  spec whole = line + gap + word
   spec start = line.word_start(0)
-  if start == line.size {
-    prove whole.word_start(0) == line.size + gap.size
-    prove whole.word_end(line.size + gap.size + 1) == whole.size
-    prove whole[line.size + gap.size..whole.size] == word
-  } else {
+  if start < line.size {
     spec end = line.word_end(start + 1)
-    prove whole.word_start(0) == start
-    prove whole[line.size] == ' '
-    prove whole.word_end(start + 1) == end
-    prove whole[start..end] == line[start..end] and whole[end..] == line[end..] + gap + word
     one_more_word(line[end..], gap, word)
   }
 }

@@ -80,7 +80,6 @@ pub fn sequence(job: Job, layout: [LotId]) -> List<Pull> {
     }
 
     invariant opens_boxes_in_time(job, layout[..place], pulled.pulls)
-    invariant opens_boxes_when_needed(job, layout, pulled.pulls)
 
     if laid[id] == pulled.opened[id] * job.lots[id].tiles_per_box { pulled.open_box(id, place) }
     laid[id] += 1
@@ -92,8 +91,6 @@ pub fn sequence(job: Job, layout: [LotId]) -> List<Pull> {
     invariant every each, other in job.lots {
       tiles_of(each, layout) <= pulled.opened[each] * other.tiles_per_box
     }
-
-    invariant opens_boxes_when_needed(job, layout, pulled.pulls)
 
     while pulled.opened[id] < lot.boxes { pulled.open_box(id, layout.size) }
   }

@@ -93,11 +93,6 @@ fn row_map(plan: Plan) -> Text {
   add_line(edit text, number_line(plan, columns))
   for done in 0..plan.job.room.rows {
     invariant is_whole_lines(text) and lines_of(text).size == done + 2
-    invariant lines_of(text)[0] == map_heading
-    invariant numbers_tiles(plan.job.room.tiles_per_row, lines_of(text)[1].word_list())
-    invariant every row in 1..=done {
-      shows_row(plan, row, plan.job.room.tiles_per_row, lines_of(text)[row + 1].word_list())
-    }
 
     add_line(edit text, row_line(plan, columns, done + 1))
   }
@@ -130,8 +125,6 @@ fn number_line(plan: Plan, columns: Columns) -> Text {
   var line = "Tile"
   var spaces = columns.label - line.size + gap
   for at in 0..plan.job.room.tiles_per_row {
-    invariant numbers_tiles(at, line.word_list()) and not line.has('\n')
-
     number = "{at + 1}"
     add_word(edit line, spaces, number)
     spaces = columns.tiles[at] - number.size + gap
@@ -166,10 +159,6 @@ pub fn pull_sequence(plan: Plan) -> Text {
   add_line(edit text, sequence_heading)
   for at, pull in plan.sequence {
     invariant is_whole_lines(text) and lines_of(text).size == at + 1
-    invariant lines_of(text)[0] == sequence_heading
-    invariant every done in 0..at {
-      tells_pull(plan, done + 1, plan.sequence[done], lines_of(text)[done + 1])
-    }
 
     add_line(edit text, pull_line(plan, at + 1, pull))
   }
@@ -186,6 +175,5 @@ fn pull_line(plan: Plan, number: Int, pull: Pull) -> Text {
 
   width = plan.job.room.tiles_per_row
   (row, tile) = (pull.place / width + 1, pull.place % width + 1)
-  prove row <= plan.job.room.rows and pull.place == place_of(plan.job.room, row, tile)
   "{box}: open at row {row}, tile {tile}"
 }

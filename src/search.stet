@@ -44,9 +44,13 @@ fn run_attempt(job: Job, ranges: [Range], pattern: Pattern, steps: Int) -> Outco
   var floor = Floor(job, ranges)
   var taken_up: LotId? = none
   for _ in 0..steps {
-    invariant floor.job == job and floor.ranges == ranges and floor.is_up_to_date()
-    invariant all_fit(job, ranges, floor.layout) and floor.layout.size < job.room.area()
+    // What's laid so far breaks no rule.
+    invariant floor.is_up_to_date() and all_fit(job, ranges, floor.layout)
+
+    // No good layout has been passed over on the way here.
     invariant skips_only_dead_ends(job, pattern, floor.layout)
+
+    // A tile is only taken up once it's known to lead to no good layout.
     invariant if taken_up is some(id) {
       is_dead_end(job, floor.layout + [id])
         and skips_only_dead_ends(job, pattern, floor.layout + [id])
@@ -115,7 +119,6 @@ fn Floor.new(job: Job, ranges: [Range]) -> Floor {
   claim result.is_up_to_date()
 
   first_row = List.filled_by(job.lots.size, id => first_leeway(job, ranges, id))
-  prove are_row_leeways(job, ranges, [], first_row)
 
   Floor { job, ranges, laid: List.filled(job.lots.size, 0), leeways: [first_row] }
 }

@@ -16,15 +16,12 @@ proof fn full_floor_is_blended(job: Job, ranges: [Range], layout: [LotId]) {
     stock_lasts(job, ranges, layout, id)
   }
 
-  prove rules.has_no_stack(job.room, layout)
-
   prove every last in 0..layout.size {
     if last % job.room.tiles_per_row >= job.room.max_run {
       any other in last - job.room.max_run..last { layout[other] != layout[last] }
     }
   } by {
     each_fits(job, ranges, layout, last)
-    prove layout[..last] + [layout[last]] == layout[..=last]
     run_is_whole(job.room, layout, last)
   }
 
@@ -68,11 +65,7 @@ proof fn run_is_whole(room: Room, tiles: [LotId], last: Int) {
 
   decreases last
 
-  if last % room.tiles_per_row > 0 {
-    next_place(room, last - 1)
-    run_is_whole(room, tiles, last - 1)
-    prove tiles[..=last][..last] == tiles[..=last - 1]
-  }
+  if last % room.tiles_per_row > 0 { run_is_whole(room, tiles, last - 1) }
 }
 
 proof fn next_place(room: Room, place: Int) {
@@ -110,17 +103,11 @@ proof fn run_keeps_share(
     prove start * width <= last < layout.size
       and last / width == end - 1
       and last % width == width - 1
-    prove (start * width) % width == 0 and (start * width) / width == start
-    prove rows_of(job.room, layout, 0, start) == layout[..start * width]
-    prove rows_of(job.room, layout, 0, end) == layout[..=last]
     extremes_cover(job, ranges, layout, id, start * width, last)
     each_fits(job, ranges, layout, last)
     nothing_is_owed(job, ranges, layout[..last], layout[last], id)
-    prove tiles_of(id, layout[..=last]) >= row_least(job, ranges, layout[..last], id)
     row_range_is_exact(job, ranges, layout[..last], id, tiles_of(id, layout[..=last]))
     never_too_many(job, ranges, layout, id, start * width, last)
-    prove excess(job, lot, id, layout[..=last])
-      == tiles_of(id, layout[..=last]) * job.stock - share_of_rows(job, lot, end)
   }
 }
 
@@ -140,10 +127,7 @@ proof fn extremes_cover(
     <= highest(job, ranges, layout[..at], id)
   decreases at
 
-  if row_end < at {
-    extremes_cover(job, ranges, layout, id, row_end, at - 1)
-    prove layout[..at][..at - 1] == layout[..at - 1]
-  }
+  if row_end < at { extremes_cover(job, ranges, layout, id, row_end, at - 1) }
 }
 
 // A row's range has just the counts that are within a box of the extremes.
@@ -205,11 +189,5 @@ proof fn never_too_many(
     row_range_is_exact(job, ranges, layout[..at], id, tiles_of(id, layout[..=at]))
   } else if row_end < at {
     never_too_many(job, ranges, layout, id, row_end, at - 1)
-    next_place(job.room, at - 1)
-    prove tiles_of(id, layout[..=at]) == tiles_of(id, layout[..=at - 1])
-    prove share_of_rows(job, lot, (at - 1) / width + 1) <= share_of_rows(job, lot, at / width + 1)
-  } else {
-    prove tiles_of(id, layout[..=at]) == tiles_of(id, layout[..row_end])
-    scaling_keeps_order(at, (at / width + 1) * width, lot.boxes * lot.tiles_per_box)
   }
 }

@@ -80,14 +80,9 @@ proof fn next_choice_is_safe(
     }
   } by {
     misfit_is_dead_end(job, ranges, tiles, id)
-    if tried is some(last) { prove (tiles + [last])[..tiles.size] == tiles }
   }
 
-  if choice is some(id) {
-    prove (tiles + [id])[..tiles.size] == tiles
-  } else {
-    no_way_on(job, tiles)
-  }
+  if choice is none { no_way_on(job, tiles) }
 }
 
 proof fn no_way_on(job: Job, tiles: [LotId]) {
@@ -98,9 +93,6 @@ proof fn no_way_on(job: Job, tiles: [LotId]) {
 
   prove every layout: List<LotId> {
     if is_blended(job, layout) { not tiles.is_prefix_of(layout) }
-  } by {
-    prove is_dead_end(job, tiles + [layout[tiles.size]])
-    prove not (tiles + [layout[tiles.size]]).is_prefix_of(layout)
   }
 }
 
@@ -114,7 +106,6 @@ proof fn misfit_is_dead_end(job: Job, ranges: [Range], tiles: [LotId], id: LotId
     }
   } by {
     good_tile_fits(job, ranges, layout, tiles.size)
-    prove layout[..tiles.size] == tiles and layout[tiles.size] == id
   }
 }
 
@@ -129,10 +120,7 @@ proof fn good_tile_fits(job: Job, ranges: [Range], layout: [LotId], at: Int) {
   prove at < row_end <= layout.size and row_end - at == width - at % width
   good_row_is_in_range(job, ranges, layout, id, at)
   row_pays_what_it_owes(job, ranges, layout, at, job.lots.size)
-  prove tiles_of(id, layout[..at]) < tiles_of(id, layout[..row_end]) <= tiles_of(id, layout)
   run_is_whole(job.room, layout, at)
-  prove layout[..at] + [id] == layout[..=at]
-  prove run_length(job.room, layout[..=at]) <= job.room.max_run
 }
 
 // The tiles after `at` in its row make up all that the lots owe, apart from that tile itself.
@@ -158,8 +146,6 @@ proof fn row_pays_what_it_owes(job: Job, ranges: [Range], layout: [LotId], at: I
     row_pays_what_it_owes(job, ranges, layout, at, id)
     good_row_is_in_range(job, ranges, layout, id, at)
     one_more_lot(id, layout[at + 1..row_end])
-    prove tiles_of(id, layout[..row_end])
-      == tiles_of(id, layout[..at]) + Int(layout[at] == id) + tiles_of(id, layout[at + 1..row_end])
   }
 }
 
@@ -182,7 +168,6 @@ proof fn good_row_is_in_range(job: Job, ranges: [Range], layout: [LotId], id: In
 
   prove rows_of(job.room, layout, 0, rows) == layout[..row_end]
   extremes_are_near(job, ranges, layout, id, at, rows)
-  row_range_is_exact(job, ranges, layout[..at], id, tiles_of(id, layout[..row_end]))
 }
 
 // In a good layout, the excess after any number of rows is within a box of both extremes.
@@ -214,11 +199,7 @@ proof fn extremes_are_near(
     scaling_keeps_order(tiles_of(id, layout), ranges[id].most, job.stock)
   } else {
     extremes_are_near(job, ranges, layout, id, at - 1, rows)
-    prove layout[..at][..at - 1] == layout[..at - 1]
-    if at % width == 0 {
-      row_ends_are_near(job, layout, id, at / width, rows)
-      prove rows_of(job.room, layout, 0, at / width) == layout[..at]
-    }
+    if at % width == 0 { row_ends_are_near(job, layout, id, at / width, rows) }
   }
 }
 

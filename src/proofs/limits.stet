@@ -33,25 +33,6 @@ spec fn bounds_runs(job: Job, rows: Int, ranges: [Range]) -> Bool {
 proof fn whole_floor_is_a_run(job: Job, ranges: [Range]) {
   require bounds_runs(job, job.room.rows, ranges)
   claim bounds_floor(job, ranges)
-
-  prove every layout: List<LotId> {
-    if is_blended(job, layout) {
-      every id in 0..ranges.size {
-        in_run(job.room, layout, id, 0, job.room.rows) == tiles_of(id, layout)
-      }
-    }
-  }
-}
-
-proof fn run_is_slice(room: Room, layout: [LotId], start: Int, rows: Int) {
-  require layout.size == room.rows * room.tiles_per_row,
-    0 <= start,
-    0 <= rows,
-    start + rows <= room.rows
-  claim 0 <= start * room.tiles_per_row <= (start + rows) * room.tiles_per_row <= layout.size
-  claim rows_of(room, layout, start, start + rows)
-    == layout[start * room.tiles_per_row..(start + rows) * room.tiles_per_row]
-  claim rows_of(room, layout, start, start + rows).size == rows * room.tiles_per_row
 }
 
 proof fn stock_is_bound(job: Job, rows: Int, id: Int) {
@@ -71,7 +52,6 @@ proof fn share_is_bound(job: Job, rows: Int, id: Int, range: Range) {
       }
     }
   } by {
-    run_is_slice(job.room, layout, start, rows)
     prove rules.excess(job, job.lots[id], id, rows_of(job.room, layout, start, start + rows)).abs()
       <= job.lots[id].tiles_per_box * job.stock
   }
@@ -125,7 +105,6 @@ proof fn one_row(room: Room, layout: [LotId], id: Int, row: Int) {
   claim in_run(room, layout, id, row, 1)
     <= room.tiles_per_row - room.tiles_per_row / (room.max_run + 1)
 
-  run_is_slice(room, layout, row, 1)
   start_of_row(room, layout, id, row, room.tiles_per_row)
 }
 
@@ -145,10 +124,8 @@ proof fn start_of_row(room: Room, layout: [LotId], id: Int, row: Int, size: Int)
   if size > room.max_run {
     spec last = start + size - 1
     start_of_row(room, layout, id, row, size - room.max_run - 1)
-    prove last % room.tiles_per_row == size - 1
     prove any other in last - room.max_run..last { layout[other] != layout[last] }
     prove tiles_of(id, layout[last - room.max_run..=last]) <= room.max_run
-    prove (size - room.max_run - 1) / (room.max_run + 1) == size / (room.max_run + 1) - 1
   }
 }
 
@@ -160,54 +137,16 @@ proof fn several_rows(room: Room, layout: [LotId], id: Int, start: Int, rows: In
   claim in_run(room, layout, id, start, rows) + in_run(room, layout, id, start + 1, rows - 2)
     <= (rows - 1) * room.tiles_per_row
 
-  runs_a_row_apart(room, layout, id, start + rows - 2, 1)
-  runs_a_row_apart(room, layout, id, start, rows - 1)
-  runs_add_up(room, layout, id, start, rows - 2, 1)
-  runs_add_up(room, layout, id, start, rows - 1, 1)
-  runs_add_up(room, layout, id, start + 1, rows - 2, 1)
+  runs_a_row_apart(room, layout, id, start + rows - 2, 1)  // The last two rows.
+  runs_a_row_apart(room, layout, id, start, rows - 1)      // This counts the inner rows twice.
 }
 
-proof fn runs_add_up(room: Room, layout: [LotId], id: Int, start: Int, first: Int, second: Int) {
-  require layout.size == room.rows * room.tiles_per_row
-  require 0 <= start, 0 <= first, 0 <= second, start + first + second <= room.rows
-  claim in_run(room, layout, id, start, first + second)
-    == in_run(room, layout, id, start, first) + in_run(room, layout, id, start + first, second)
-
-  run_is_slice(room, layout, start, first)
-  run_is_slice(room, layout, start + first, second)
-}
-
+// A lot fills at most one of a place and the place under it.
 proof fn runs_a_row_apart(room: Room, layout: [LotId], id: Int, start: Int, rows: Int) {
   require layout.size == room.rows * room.tiles_per_row, has_no_stack(room, layout)
   require 0 <= start, 0 <= rows, start + rows < room.rows
   claim in_run(room, layout, id, start, rows) + in_run(room, layout, id, start + 1, rows)
     <= rows * room.tiles_per_row
-
-  run_is_slice(room, layout, start, rows)
-  run_is_slice(room, layout, start + 1, rows)
-  places_a_row_apart(
-    room,
-    layout,
-    id,
-    start * room.tiles_per_row,
-    (start + rows) * room.tiles_per_row,
-  )
-}
-
-// A lot fills at most one of a place and the place under it.
-proof fn places_a_row_apart(room: Room, layout: [LotId], id: Int, from: Int, to: Int) {
-  spec width = room.tiles_per_row
-
-  require has_no_stack(room, layout), 0 <= from <= to, to + width <= layout.size
-
-  claim tiles_of(id, layout[from..to]) + tiles_of(id, layout[from + width..to + width]) <= to - from
-
-  decreases to - from
-
-  if from < to {
-    places_a_row_apart(room, layout, id, from, to - 1)
-    prove layout[to - 1 + width] != layout[to - 1]
-  }
 }
 
 // What the other lots can't fill, this one has to.
@@ -224,8 +163,6 @@ proof fn others_leave_places(job: Job, rows: Int, id: Int, mosts: [Int]) {
       }
     }
   } by {
-    run_is_slice(job.room, layout, start, rows)
-    prove every each, most in mosts { in_run(job.room, layout, each, start, rows) <= most }
     counts_add_up(rows_of(job.room, layout, start, start + rows), id, mosts)
   }
 }
@@ -245,10 +182,6 @@ proof fn when_nothing_fits(job: Job, rows: Int, id: Int, least: Int, most: Int) 
   require 0 <= rows <= job.room.rows, at_least(job, rows, id, least), at_most(job, rows, id, most)
   claim if least > most { is_impossible(job) }
   claim if rows < job.room.rows and 2 * least > rows * job.room.tiles_per_row { is_impossible(job) }
-
-  prove every layout: List<LotId> {
-    if is_blended(job, layout) { least <= in_run(job.room, layout, id, 0, rows) <= most }
-  }
 
   prove every layout: List<LotId> {
     if is_blended(job, layout) and rows < job.room.rows {
