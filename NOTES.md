@@ -14,7 +14,7 @@
 
 1. Every place on my floor gets one tile, and I'm never told to lay more of a lot than I have.
 2. Every box is pulled exactly once.
-3. I'm never told to lay a tile from a box that isn't open yet.
+3. I'm never told to lay a tile from a box that isn't open yet, or to open one before I need it.
 4. No lot fills more consecutive tiles in a row than I allowed, or the same position in two adjacent
    rows.
 5. In any run of rows, each lot's count is within one box of its share.
@@ -29,5 +29,6 @@
 - The same command line always gives the same plan, so a lost plan can be printed again.
 - A lot's name is one word of visible characters. Two lots can't have names that differ only in case.
 - No number, and no total of tiles in the boxes, may be over a billion, so that shares can be compared
-  exactly. Memory runs out sooner: a floor takes about 60 bytes a tile.
+  exactly. Memory runs out sooner: a floor takes about 30 bytes a tile, and a narrow one several
+  times that.
 - When there's no plan, the clipboard is left alone.
