@@ -130,3 +130,9 @@ pub fn job_with_layout(seed: Int) -> (Job, List<LotId>) {
     size += 1
   }
 }
+
+// A lot's count at each position in a row, over all of the rows.
+pub fn column_counts(job: Job, layout: [LotId], id: Int) -> List<Int> {
+  rows = layout.chunks(job.room.tiles_per_row).map(row => copy row)
+  List.filled_by(job.room.tiles_per_row, column => rows.count(row => row[column] == id))
+}

@@ -1,4 +1,4 @@
-import ./helpers { job_of, likely_job }
+import ./helpers { column_counts, job_of, likely_job }
 
 fn plan_for(job: Job) -> Plan { Plan(job, search.usual_steps(job)) }
 
@@ -69,4 +69,11 @@ test "any small job is planned, or has no good layout" (
   } else {
     act_out(plan_for(job))
   }
+}
+
+test "a lot with one tile to a row doesn't form a band down the room" {
+  plan = plan_for(job_of(20, 13, 1, [(12, 10), (12, 10), (2, 10)]))
+
+  // An even part of C's 20 tiles is under 8 for five columns.
+  expect column_counts(plan.job, plan.layout, 2)[2..7].sum() <= 10
 }
