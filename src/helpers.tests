@@ -136,3 +136,16 @@ pub fn column_counts(job: Job, layout: [LotId], id: Int) -> List<Int> {
   rows = layout.chunks(job.room.tiles_per_row).map(row => copy row)
   List.filled_by(job.room.tiles_per_row, column => rows.count(row => row[column] == id))
 }
+
+// A job whose small lots each come to just one or two tiles a row, so that going by shares alone
+// reaches them at the same positions in every row.
+pub fn job_in_step_with_rows(seed: Int) -> Job {
+  var rng = random.new(seed)
+  (size, width) = (rng.between(6, 12), rng.between(8, 40))
+  boxes_down = rng.between(2, 4)
+  small = List.filled_by(rng.between(1, 2), _ => rng.between(1, 2))
+  rest = width - small.sum()
+  lots = ([rest / 2, rest - rest / 2] + small).map(per_row => (per_row * boxes_down, size))
+
+  job_of(size * boxes_down, width, rng.between(1, 3), lots)
+}

@@ -1,4 +1,4 @@
-import ./helpers { column_counts, job_of, likely_job }
+import ./helpers { column_counts, job_in_step_with_rows, job_of, likely_job }
 
 fn plan_for(job: Job) -> Plan { Plan(job, search.usual_steps(job)) }
 
@@ -76,4 +76,30 @@ test "a lot with one tile to a row doesn't form a band down the room" {
 
   // An even part of C's 20 tiles is under 8 for five columns.
   expect column_counts(plan.job, plan.layout, 2)[2..7].sum() <= 10
+}
+
+// In any run of columns, each lot's count is off an even part of its tiles by at most a tenth of
+// those tiles, and three more.
+fn expect_even_across(plan: Plan) {
+  width = plan.job.room.tiles_per_row
+  for id in 0..plan.job.lots.size {
+    counts = column_counts(plan.job, plan.layout, id)
+    tiles = counts.sum()
+    for end in 0..=width {
+      for start in 0..end {
+        even_part = F64(tiles * (end - start)) / F64(width)
+        expect (F64(counts[start..end].sum()) - even_part).abs() <= F64(tiles) / 10.0 + 3.0
+      }
+    }
+  }
+}
+
+test "every lot is spread from one side of the room to the other" {
+  for seed in 0..2000 {
+    expect_even_across(plan_for(likely_job(seed)) catch :impossible { continue })
+  }
+}
+
+test "so is a lot whose share is a whole number of tiles in each row" {
+  for seed in 0..500 { expect_even_across(plan_for(job_in_step_with_rows(seed))) }
 }
