@@ -25,6 +25,8 @@
 
 - A lot's share of some rows is its fraction of all the tiles bought, spares included, times the
   places in those rows. "One box" is a box of that lot, and exactly one box off is allowed.
+- Each lot is also evened out from one side of the room to the other, as far as swapping tiles within
+  rows can do it. The spec sets no limit there, so no job is refused for that.
 - A run of one lot ends with its row. It doesn't carry on into the next.
 - The same command line always gives the same plan, so a lost plan can be printed again.
 - A lot's name is one word of visible characters. Two lots can't have names that differ only in case.

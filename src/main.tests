@@ -13,9 +13,9 @@ const row_map = """
   Row map (lay from row 1, each row from tile 1)
   Tile   1  2  3  4  5  6
   Row 1  A  B  A  C  A  B
-  Row 2  C  A  B  A  B  A
+  Row 2  B  A  B  A  C  A
   Row 3  A  C  C  B  A  B
-  Row 4  B  A  B  C  B  A
+  Row 4  B  A  B  A  B  C
 
   """
 

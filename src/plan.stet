@@ -3,6 +3,7 @@ import ./job { Job, LotId }
 import ./pulls { Pull }
 import ./rules
 import ./search
+import ./spread
 
 pub type Plan {
   pub readonly job: Job,
@@ -24,13 +25,14 @@ pub fn Plan.new(job: Job, max_steps: Int) -> Plan {
   claim if fails :impossible { rules.is_impossible(job) }
   claim rules.check never returned false  // So the panic below is never reached.
 
-  layout = match search.find_layout(job, max_steps) {
+  var layout = match search.find_layout(job, max_steps) {
     :found(found) => found
     :impossible => fail NoPlan.impossible
     :gave_up => fail NoPlan.gave_up
   }
 
-  if not rules.check(job, layout) { panic("the search laid a floor that breaks a rule") }
+  spread.across_columns(job, edit layout)
+  if not rules.check(job, layout) { panic("the floor breaks a rule") }
 
   Plan { job, sequence: pulls.sequence(job, layout), layout }
 }

@@ -1,0 +1,101 @@
+// Evens out each lot from one side of the room to the other.
+//
+// The search only looks at a lot's share of the rows. Row after row, it tends to put a small lot in
+// the same few positions, which shows as a band down the room. Swapping two tiles of one row can
+// mend that, and leaves every row's counts as they were.
+import random
+import ./job { Job, LotId, Room }
+import ./rules { is_blended, rows_of, tiles_of }
+
+// More of either takes longer, and makes a floor hardly any more even.
+const passes = 4
+const reach = 10  // How far along its row a tile may move in one swap.
+
+pub fn across_columns(job: Job, edit layout: List<LotId>) {
+  proved require is_blended(job, layout)
+  claim is_blended(job, layout)
+
+  var surpluses = Surpluses(job, layout)
+  var rows = List.filled_by(job.room.rows, row => row), rng = random.new(0)
+  for _ in 0..passes {
+    for column in 0..job.room.tiles_per_row - 1 {
+      rng.shuffle(edit rows)  // If the same rows always came first, they would get all the swaps.
+      for row in rows { improve(job, edit layout, edit surpluses, row, column) }
+    }
+  }
+}
+
+// Swaps a tile with the nearest one to its right that makes the floor more even, if there is one.
+fn improve(job: Job, edit layout: List<LotId>, edit surpluses: Surpluses, row: Int, left: Int) {
+  require 0 <= row < job.room.rows, 0 <= left
+  proved require is_blended(job, layout)
+  claim is_blended(job, layout)
+
+  start = row * job.room.tiles_per_row
+  for right in left + 1..min(left + 1 + reach, job.room.tiles_per_row) {
+    swap = Swap { left, right, left_lot: layout[start + left], right_lot: layout[start + right] }
+    if surpluses.would_shrink(swap) and try_swap(job, edit layout, row, left, right) {
+      surpluses.record(swap)
+      return
+    }
+  }
+}
+
+// Two columns, and the lots that a row has there before they're swapped.
+data Swap { left: Int, right: Int, left_lot: LotId, right_lot: LotId }
+
+// For each column and lot, how far its count up to that column is above an even part of all of its
+// tiles. To keep that whole, it's multiplied by the width.
+type Surpluses { by_column: List<List<Int>>, width: Int }
+
+fn Surpluses.new(job: Job, layout: [LotId]) -> Surpluses {
+  width = job.room.tiles_per_row
+  var totals = List.filled(job.lots.size, 0)
+  for id in layout { totals[id] += 1 }
+
+  var by_column = List<List<Int>>(), so_far = List.filled(job.lots.size, 0)
+  for column in 0..width {
+    for row in 0..job.room.rows { so_far[layout[row * width + column]] += width }
+    for id, total in totals { so_far[id] -= total }
+    by_column.push(so_far)
+  }
+
+  Surpluses { by_column, width }
+}
+
+// Whether the swap would lower the sum of the surpluses' squares.
+fn Surpluses.would_shrink(self, swap: Swap) -> Bool {
+  swap.left_lot != swap.right_lot
+    and @by_column[swap.left..swap.right].sum(surplus => {
+      surplus[swap.left_lot] - surplus[swap.right_lot] - @width
+    }) > 0
+}
+
+fn Surpluses.record(edit self, swap: Swap) {
+  for edit surplus in @by_column[swap.left..swap.right] {
+    surplus[swap.left_lot] -= @width
+    surplus[swap.right_lot] += @width
+  }
+}
+
+// Swaps two tiles of a row, unless either would then touch a tile of its own lot.
+fn try_swap(job: Job, edit layout: List<LotId>, row: Int, left: Int, right: Int) -> Bool {
+  proved require 0 <= row < job.room.rows, 0 <= left < right < job.room.tiles_per_row
+  proved require is_blended(job, layout)
+  claim is_blended(job, layout)
+
+  (a, b) = (row * job.room.tiles_per_row + left, row * job.room.tiles_per_row + right)
+  layout.swap(a, b)
+  if stands_alone(job.room, layout, a) and stands_alone(job.room, layout, b) { return true }
+
+  layout.swap(a, b)
+  false
+}
+
+fn stands_alone(room: Room, layout: [LotId], at: Int) -> Bool {
+  (id, width) = (layout[at], room.tiles_per_row)
+  layout.get(at - width) != id
+    and layout.get(at + width) != id
+    and (at % width == 0 or layout[at - 1] != id)
+    and ((at + 1) % width == 0 or layout[at + 1] != id)
+}
