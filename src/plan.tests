@@ -42,6 +42,18 @@ test "giving up isn't worded as a certainty" {
       + "Small boxes leave little slack in the shares, so try another mix of boxes."
 }
 
+test "a lot isn't called too large for a job that has a plan" {
+  job = job_of(15, 17, 1, [(142, 1), (39, 1), (23, 1), (30, 1), (13, 1), (36, 1)])
+  layout = helpers.layout_of(
+    "BADADABACAEABAFAF/ADADABACAFAFAEABA/CAFABAFADADABACAF/ABAEAFADABACAFABA/BADABACAFAEACADAF/"
+      + "AFACADADAFABABAEA/FACABABADADAEABAF/AFABADACADAFACABA/EABADACAFAFAFADAB/ABAFACADABABAEAFA/"
+      + "BACABACAEADAFADAF/ADABADAFACAEABAFA/BAFABABACADADAFAC/ACAFAFADADABABAEA/FAEACABABABAFADAF"
+  )
+
+  expect layout.size == job.room.area() and helpers.obeys_spec(job, layout)
+  expect not NoPlan.gave_up.message(job).contains("too many")
+}
+
 test "numbers at their limits don't overflow" {
   most = job.max_tiles
   lots: List<(Int, Int)> =
