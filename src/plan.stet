@@ -38,6 +38,8 @@ pub fn Plan.new(job: Job, max_steps: Int) -> Plan {
 }
 
 pub fn NoPlan.message(self, job: Job) -> Text {
+  proved require self is :gave_up or rules.is_impossible(job)
+
   problem = match self {
     :impossible => "no plan can keep the rules"
     :gave_up => "the search gave up without a plan, though there may be one"
@@ -46,7 +48,10 @@ pub fn NoPlan.message(self, job: Job) -> Text {
   "{problem}. {advice(job)}"
 }
 
+// This says what's wrong with a job, so there has to be something wrong with it.
 fn advice(job: Job) -> Text {
+  proved require rules.is_impossible(job)
+
   lot = job.lots.first_where(each => 2 * each.tiles() > job.stock)
     else return "Small boxes leave little slack in the shares, so try another mix of boxes."
 
