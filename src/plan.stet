@@ -40,21 +40,29 @@ pub fn Plan.new(job: Job, max_steps: Int) -> Plan {
 pub fn NoPlan.message(self, job: Job) -> Text {
   proved require self is :gave_up or rules.is_impossible(job)
 
-  problem = match self {
-    :impossible => "no plan can keep the rules"
-    :gave_up => "the search gave up without a plan, though there may be one"
+  match self {
+    :impossible => "no plan can keep the rules. {diagnosis(job)}"
+    :gave_up => "the search gave up without a plan, though there may be one. {suggestion(job)}"
   }
-
-  "{problem}. {advice(job)}"
 }
 
+const small_boxes = "Small boxes leave little slack in the shares, so try another mix of boxes."
+
 // This says what's wrong with a job, so there has to be something wrong with it.
-fn advice(job: Job) -> Text {
+fn diagnosis(job: Job) -> Text {
   proved require rules.is_impossible(job)
 
-  lot = job.lots.first_where(each => 2 * each.tiles() > job.stock)
-    else return "Small boxes leave little slack in the shares, so try another mix of boxes."
+  holding = lot_over_half(job) else return small_boxes
+  "{holding}, which is too many to spread out. Swap some of its boxes for other lots."
+}
 
-  "Lot {lot.name} holds {lot.tiles()} of the {job.stock} tiles, which is too many to spread out. "
-    + "Swap some of its boxes for other lots."
+fn suggestion(job: Job) -> Text {
+  holding = lot_over_half(job) else return small_boxes
+  "{holding}, so it may help to swap some of its boxes for other lots."
+}
+
+// Says which lot holds over half of the stock, if one does.
+fn lot_over_half(job: Job) -> Text? {
+  lot = try job.lots.first_where(each => 2 * each.tiles() > job.stock)
+  "Lot {lot.name} holds {lot.tiles()} of the {job.stock} tiles"
 }

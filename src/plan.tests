@@ -51,7 +51,9 @@ test "a lot isn't called too large for a job that has a plan" {
   )
 
   expect layout.size == job.room.area() and helpers.obeys_spec(job, layout)
-  expect not NoPlan.gave_up.message(job).contains("too many")
+  expect NoPlan.gave_up.message(job)
+    == "the search gave up without a plan, though there may be one. Lot A holds 142 of the 283 "
+      + "tiles, so it may help to swap some of its boxes for other lots."
 }
 
 test "numbers at their limits don't overflow" {
