@@ -39,3 +39,7 @@ test "huge numbers are refused, and don't overflow" {
   huge = Room { rows: max_tiles, tiles_per_row: max_tiles, max_run: 1 }
   expect Job(huge, [parse_lot("A:1x1")]) fails :too_few_tiles(_, 1)
 }
+
+test "lots that are joined by a comma aren't read as one" {
+  expect parse_lot("A:3x4,B:3x4") fails _
+}
