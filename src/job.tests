@@ -43,3 +43,12 @@ test "huge numbers are refused, and don't overflow" {
 test "lots that are joined by a comma aren't read as one" {
   expect parse_lot("A:3x4,B:3x4") fails _
 }
+
+test "two lots in one argument are refused, whatever joins them" (
+  first: Lot,
+  joint: Text,
+  second: Lot,
+) {
+  written = [first, second].map(lot => "{lot.name}:{lot.boxes}x{lot.tiles_per_box}")
+  expect parse_lot(written.join(joint)) fails _
+}
