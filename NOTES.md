@@ -30,6 +30,7 @@
 - A run of one lot ends with its row. It doesn't carry on into the next.
 - The same command line always gives the same plan, so a lost plan can be printed again.
 - A lot's name is one word of visible characters. Two lots can't have names that differ only in case.
+- A name can't hold something like `:4x10`, so that `A:4x10,B:3x10` isn't taken for one lot.
 - No number, and no total of tiles in the boxes, may be over a billion, so that shares can be compared
   exactly. Memory runs out sooner: a floor takes about 30 bytes a tile, and a narrow one several
   times that.

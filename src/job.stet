@@ -35,6 +35,7 @@ pub type Job {
 
 pub type BadJob =
   | malformed_lot(Text)
+  | several_lots(Text)
   | bad_count(Text)
   | bad_name(Text)
   | repeated_name(Text)
@@ -45,6 +46,7 @@ pub fn BadJob.message(self) -> Text {
   limit = max_tiles.with_commas()
   match self {
     :malformed_lot(text) => "\"{text}\" isn't a lot: write NAME:BOXESxTILES, as in A:4x10"
+    :several_lots(text) => "\"{text}\" looks like several lots: separate them, as in A:4x10 B:3x10"
     :bad_count(text) => "\"{text}\": boxes and tiles per box are whole numbers from 1 to {limit}"
     :bad_name(text) => "\"{text}\": a lot needs a name, with no spaces or invisible characters"
     :repeated_name(name) => "lot {name} is given twice"
@@ -90,12 +92,21 @@ pub fn parse_lot(text: Str) -> Lot {
 
   (name, some(amounts)) = text.cut_last(':') else fail BadJob.malformed_lot(text)
   (boxes, some(tiles)) = amounts.cut('x') else fail BadJob.malformed_lot(text)
+  if has_amounts(name) { fail BadJob.several_lots(text) }
 
   Lot {
     name: Name.of(name) else fail BadJob.bad_name(text),
     boxes: parse_count(boxes) else fail BadJob.bad_count(text),
     tiles_per_box: parse_count(tiles) else fail BadJob.bad_count(text),
   }
+}
+
+// Whether a colon anywhere in the text is followed by something like 4x10.
+fn has_amounts(text: Str) -> Bool {
+  text.split(':').list()[1..].any(part => {
+    (boxes, some(tiles)) = part.cut('x') else return false
+    parse_count(boxes) is not none and tiles.get(0) is some('0'..='9')
+  })
 }
 
 fn is_word(text: Str) -> Bool {

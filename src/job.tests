@@ -5,6 +5,8 @@ fn job_with(lots: [Str]) -> Job { Job(room, lots.map(lot => parse_lot(lot))) }
 test "a lot is a name, its boxes and the tiles in each" {
   expect parse_lot("A:4x10") == Lot { name: "A", boxes: 4, tiles_per_box: 10 }
   expect parse_lot("27:x-é:1x1") == Lot { name: "27:x-é", boxes: 1, tiles_per_box: 1 }
+  name = each("12x24", "12x24:A", "A:4x", "A:x4", "A,B")
+  expect parse_lot("{name}:4x10").name == name
 }
 
 test "a lot in another form is refused" {
@@ -41,7 +43,7 @@ test "huge numbers are refused, and don't overflow" {
 }
 
 test "lots that are joined by a comma aren't read as one" {
-  expect parse_lot("A:3x4,B:3x4") fails _
+  expect parse_lot("A:3x4,B:3x4") fails :several_lots(_)
 }
 
 test "two lots in one argument are refused, whatever joins them" (

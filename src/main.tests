@@ -90,6 +90,8 @@ test "a mistake in the job is explained, and exits with 2" {
   with_tool(() => {
     expect run_command("{room} A:2x6 B")
       == failure(2, "\"B\" isn't a lot: write NAME:BOXESxTILES, as in A:4x10")
+    expect run_command("{room} A:2x6,B:2x6")
+      == failure(2, "\"A:2x6,B:2x6\" looks like several lots: separate them, as in A:4x10 B:3x10")
     expect run_command("{room} A:2x6 B:0x6")
       == failure(2, "\"B:0x6\": boxes and tiles per box are whole numbers from 1 to 1,000,000,000")
     expect run_command("{room} A:2x6 :2x6")
