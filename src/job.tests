@@ -54,3 +54,7 @@ test "two lots in one argument are refused, whatever joins them" (
   written = [first, second].map(lot => "{lot.name}:{lot.boxes}x{lot.tiles_per_box}")
   expect parse_lot(written.join(joint)) fails _
 }
+
+test "a name that prints as a blank is refused" {
+  expect parse_lot("\u{2800}:4x10") fails :bad_name(_)
+}
