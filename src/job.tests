@@ -58,3 +58,21 @@ test "two lots in one argument are refused, whatever joins them" (
 test "a name that prints as a blank is refused" {
   expect parse_lot("\u{2800}:4x10") fails :bad_name(_)
 }
+
+// No Unicode property marks them all. These are the characters that Unicode names as a blank, a
+// filler or a null, and draws as nothing.
+test "no blank character is allowed anywhere in a name" {
+  blank = each(
+    '\u{115f}',
+    '\u{1160}',
+    '\u{2800}',
+    '\u{3164}',
+    '\u{ffa0}',
+    '\u{13441}',
+    '\u{13442}',
+    '\u{16fe4}',
+    '\u{1d159}',
+  )
+
+  expect parse_lot("{each("", "A")}{blank}{each("", "B")}:4x10") fails :bad_name(_)
+}
