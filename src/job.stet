@@ -113,8 +113,15 @@ fn is_word(text: Str) -> Bool {
   not text.is_empty() and text.bytes.all(byte => not byte.is_space())
 }
 
+// These are drawn as nothing, though Unicode counts them as neither spaces nor ignorable. They're
+// blanks in Braille, hieroglyphs, Khitan and music.
+const blanks = ['\u{2800}', '\u{13441}', '\u{13442}', '\u{16fe4}', '\u{1d159}']
+
 fn is_visible(c: Char) -> Bool {
-  unicode.is_printable(c) and not c.is_space() and not unicode.is_default_ignorable(c)
+  unicode.is_printable(c)
+    and not c.is_space()
+    and not unicode.is_default_ignorable(c)
+    and not blanks.has(c)
 }
 
 fn parse_count(digits: Str) -> Count? { Count.of(try digits.parse_digits(10)) }
