@@ -9,6 +9,12 @@
   as 7 boxes of one lot and 3 of another is refused.
 - **What of boxes that the floor doesn't need?** "Every box is pulled exactly once", so they are in
   the sequence too. They come last, marked as spares.
+- **Should boxes of a single tile get two tiles of slack?** We hold them to "within one box", which
+  is one tile. About one such job in five then gets no plan, even with no lot over half. The search
+  gives up on those without saying that they're impossible. Nearly all are, but about one in 150 has
+  a plan that it misses, such as `--rows 13 --tiles-per-row 5 --max-run 1 A:30x1 B:3x1 C:31x1 D:10x1`.
+  With boxes of two, all of 10,000 similar jobs were planned. If the rule stays, finding the missed
+  plans takes a second search, over each row's counts.
 
 ## Rules that must always hold
 
@@ -33,5 +39,5 @@
 - A name can't hold something like `:4x10`, so that `A:4x10,B:3x10` isn't taken for one lot.
 - No number, and no total of tiles in the boxes, may be over a billion, so that shares can be compared
   exactly. Memory runs out sooner: a floor takes about 30 bytes a tile, and a narrow one several
-  times that.
+  times that. Each box takes about 150 more, even a spare.
 - When there's no plan, the clipboard is left alone.
