@@ -117,3 +117,20 @@ test "every lot is spread from one side of the room to the other" {
 test "so is a lot whose share is a whole number of tiles in each row" {
   for seed in 0..500 { expect_even_across(plan_for(job_in_step_with_rows(seed))) }
 }
+
+// A checksum of the layouts of many jobs, and of which ones have none.
+fn checksum(jobs: [Job]) -> Int {
+  var sum = 0
+  for job in jobs {
+    layout = plan_for(job).layout catch :impossible { List<LotId>() }
+    for tile in layout + [9] { sum = (sum * 31 + tile) % 1_000_000_007 }
+  }
+
+  sum
+}
+
+// A setter can print a lost plan again, so these mustn't change by accident.
+test "plans in which no lot may stack stay as they were" {
+  expect checksum(List.filled_by(500, seed => likely_job(seed))) == 889_132_497
+  expect checksum(helpers.small_jobs()) == 659_738_070
+}
