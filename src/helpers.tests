@@ -4,14 +4,29 @@ import random
 import ./job { Job, Lot, LotId, Room }
 
 // The lots are named A, B, C and so on, and each is given as (boxes, tiles per box).
-pub fn job_of(rows: Int, tiles_per_row: Int, max_run: Int, lots: [(Int, Int)]) -> Job {
+pub fn job_of(
+  rows: Int,
+  tiles_per_row: Int,
+  max_run: Int,
+  lots: [(Int, Int)],
+  max_stack: Int = 1,
+) -> Job {
   named = List.filled_by(lots.size, id => Lot {
     name: "{Char(u8(id + 65))}",
     boxes: lots[id].0,
     tiles_per_box: lots[id].1,
   })
 
-  Job(Room { rows, tiles_per_row, max_run }, named)
+  Job(Room { rows, tiles_per_row, max_run, max_stack }, named)
+}
+
+pub fn with_limits(job: Job, max_run: Int, max_stack: Int) -> Job {
+  Job(Room { ..job.room, max_run, max_stack }, job.lots)
+}
+
+pub fn is_over_half(job: Job, id: Int) -> Bool {
+  tiles = job.lots.map(lot => lot.boxes * lot.tiles_per_box)
+  tiles[id] > tiles.sum() - tiles[id]
 }
 
 // Reads a layout such as "AB/BA".
@@ -26,7 +41,11 @@ pub fn obeys_spec(job: Job, tiles: [LotId]) -> Bool {
     var run = 0
     for position, tile in row {
       run = if position > 0 and row[position - 1] == tile { run + 1 } else { 1 }
-      if run > job.room.max_run or (r > 0 and rows[r - 1][position] == tile) { return false }
+      if run > job.room.max_run { return false }
+
+      var stack = 1
+      while stack <= r and rows[r - stack][position] == tile { stack += 1 }
+      if stack > 1 and (stack > job.room.max_stack or not is_over_half(job, tile)) { return false }
     }
   }
 
@@ -81,6 +100,13 @@ pub fn small_jobs() -> List<Job> {
   }
 
   jobs
+}
+
+// The small jobs that have a main lot, with it allowed to stack.
+pub fn small_stacking_jobs() -> List<Job> {
+  small_jobs()
+    .filter(job => is_over_half(job, 0) or is_over_half(job, 1))
+    .flat_map(job => [2, 3].map(max_stack => with_limits(job, job.room.max_run, max_stack)))
 }
 
 // A job such as a setter might bring: 2 to 5 lots in boxes of 2 to 20, with up to a fifth to spare.

@@ -9,7 +9,8 @@ pub type Count = Int where 1 <= it <= max_tiles
 pub data Room {
   rows: Count,
   tiles_per_row: Count,
-  max_run: Count,  // The most consecutive tiles that one lot may fill in a row.
+  max_run: Count,    // The most consecutive tiles that one lot may fill in a row.
+  max_stack: Count,  // The most consecutive rows in which the main lot may fill one position.
 }
 
 pub fn Room.area(self) -> Int { @rows * @tiles_per_row }
@@ -32,6 +33,16 @@ pub type Job {
   claim @stock == @lots.sum(lot => lot.boxes * lot.tiles_per_box)
   claim @stock >= @room.rows * @room.tiles_per_row
   claim @lots.all_distinct(lot => lot.name)  // So a name on the map stands for just one lot.
+
+// The main lot is the one with more than half of the stock. A job needn't have one.
+pub fn Job.is_main(self, id: LotId) -> Bool { 2 * @lots[id].tiles() > @stock }
+
+pub fn Job.main_lot(self) -> LotId? { @lots.find_where(lot => 2 * lot.tiles() > @stock) }
+
+// The most consecutive rows in which a lot may fill one position.
+pub fn Job.max_stack_of(self, id: LotId) -> Count {
+  if @is_main(id) { @room.max_stack } else { 1 }
+}
 
 pub type BadJob =
   | malformed_lot(Text)

@@ -1,4 +1,4 @@
-const room = Room { rows: 4, tiles_per_row: 5, max_run: 2 }
+const room = Room { rows: 4, tiles_per_row: 5, max_run: 2, max_stack: 1 }
 
 fn job_with(lots: [Str]) -> Job { Job(room, lots.map(lot => parse_lot(lot))) }
 
@@ -38,7 +38,7 @@ test "huge numbers are refused, and don't overflow" {
   expect job_with(["A:1x999999999", "B:1x2"]) fails :too_many_tiles
   expect job_with(["A:1000000000x1000000000"]) fails :too_many_tiles
 
-  huge = Room { rows: max_tiles, tiles_per_row: max_tiles, max_run: 1 }
+  huge = Room { rows: max_tiles, tiles_per_row: max_tiles, max_run: 1, max_stack: 1 }
   expect Job(huge, [parse_lot("A:1x1")]) fails :too_few_tiles(_, 1)
 }
 

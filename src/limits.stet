@@ -2,7 +2,7 @@
 part proofs/limits
 
 import ./job { Job, Lot, LotId, Room }
-import ./rules { has_no_long_run, has_no_stack, is_blended, is_impossible, rows_of, tiles_of }
+import ./rules { has_no_long_run, has_no_tall_stack, is_blended, is_impossible, rows_of, tiles_of }
 
 pub data Range { least: Int, most: Int }
 
@@ -60,7 +60,7 @@ fn run_ranges(job: Job, rows: Int, two_rows_shorter: [Range]) -> List<Range>? {
   mosts = List.filled_by(job.lots.size, id => {
     lot = job.lots[id]
     by_stock = min(lot.tiles(), near_share(job, lot, places).most)
-    min(by_stock, most_that_fit(job, rows, two_rows_shorter[id]))
+    min(by_stock, most_that_fit(job, id, rows, two_rows_shorter[id]))
   })
 
   prove every id, most in mosts { at_most(job, rows, id, most) } by {
@@ -83,8 +83,9 @@ fn run_ranges(job: Job, rows: Int, two_rows_shorter: [Range]) -> List<Range>? {
     proof when_nothing_fits(job, rows, id, least, most)
     if least > most { return none }
 
-    // Two runs that are one row apart make up pairs of adjacent rows, where a lot has at most half.
-    if rows < job.room.rows and 2 * least > places { return none }
+    // Two runs that are one row apart make up pairs of adjacent rows, where a lot that can't stack
+    // has at most half.
+    if job.max_stack_of(id) == 1 and rows < job.room.rows and 2 * least > places { return none }
     ranges.push(Range { least, most })
   }
 
@@ -99,10 +100,12 @@ fn near_share(job: Job, lot: Lot, places: Int) -> Range {
   }
 }
 
-// The most tiles of one lot that fit in a run of rows, with no long run and none under another.
-fn most_that_fit(job: Job, rows: Int, two_rows_shorter: Range) -> Int {
+// The most tiles of one lot that fit in a run of rows, with no long run and no tall stack.
+fn most_that_fit(job: Job, id: LotId, rows: Int, two_rows_shorter: Range) -> Int {
   width = job.room.tiles_per_row
-  if rows == 1 { return width - width / (job.room.max_run + 1) }
+  in_a_row = width - width / (job.room.max_run + 1)
+  in_a_column = rows - rows / (job.max_stack_of(id) + 1)
+  if rows == 1 or job.max_stack_of(id) > 1 { return min(rows * in_a_row, width * in_a_column) }
 
   // Two adjacent rows hold at most one row's worth. Adding up all such pairs counts the whole run
   // once, and its inner rows once more.

@@ -25,8 +25,15 @@ test "two runs that are a row apart can't both have over half of one lot" {
   expect floor_ranges(job_of(38, 29, 1, [(119, 5), (64, 5), (53, 5)])) is none
 }
 
+test "a main lot that may stack is limited by its runs, and by its stacks" {
+  lots = [(8, 10), (2, 10)]
+  expect floor_ranges(job_of(10, 10, 4, lots, max_stack: 4)) is not none
+  expect floor_ranges(job_of(10, 10, 2, lots, max_stack: 4)) is none
+  expect floor_ranges(job_of(10, 10, 4, lots, max_stack: 2)) is none
+}
+
 test "the ranges never rule out a good layout" {
-  for job in small_jobs() {
+  for job in small_jobs() + helpers.small_stacking_jobs() {
     layout = any_good_layout(job)
     if floor_ranges(job) is some(ranges) {
       if layout is some(tiles) {

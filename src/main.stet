@@ -47,10 +47,14 @@ claim before plan.NoPlan.message(reason, _) {
 // Plans how to blend tile dye lots across a floor, and the order in which to pull the boxes.
 //
 // Give each LOT as NAME:BOXESxTILES. A:4x10 is lot A, with 4 boxes of 10 tiles.
+//
+// A lot never fills the same position in adjacent rows. But if one holds over half of all the
+// tiles, it's the main lot, and --max-stack lets it do that.
 data Options {
   rows: Count,           // rows in the room
   tiles_per_row: Count,  // tiles in each row
   max_run: Count,        // the most consecutive tiles that one lot may fill in a row
+  max_stack: Count = 1,  // the most consecutive rows in which the main lot may fill one position
   lots: Lots,
 }
 
@@ -62,6 +66,7 @@ spec fn asks_for(options: Options, wanted: Job) -> Bool {
   wanted.room.rows == options.rows
     and wanted.room.tiles_per_row == options.tiles_per_row
     and wanted.room.max_run == options.max_run
+    and wanted.room.max_stack == options.max_stack
     and wanted.lots.size == options.lots.size
     and every id, lot in wanted.lots { job.spells_lot(options.lots[id], lot) }
 }
@@ -69,8 +74,8 @@ spec fn asks_for(options: Options, wanted: Job) -> Bool {
 fn read_job(options: Options) -> Job {
   claim if succeeds { asks_for(options, result) }
 
-  Options { rows, tiles_per_row, max_run, lots } = options
-  Job(Room { rows, tiles_per_row, max_run }, lots.map(lot => job.parse_lot(lot)))
+  Options { rows, tiles_per_row, max_run, max_stack, lots } = options
+  Job(Room { rows, tiles_per_row, max_run, max_stack }, lots.map(lot => job.parse_lot(lot)))
 }
 
 // Returns whether the clipboard took the sequence.

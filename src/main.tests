@@ -114,6 +114,69 @@ test "the help says how to give a lot" {
   })
 }
 
+test "the help explains the main lot and its limit" {
+  with_tool(() => {
+    help = run_command("--help").stdout
+    expect help.contains("--max-stack N") and help.contains("over half")
+  })
+}
+
+test "the limit on stacks is from 1 to a billion" {
+  with_tool(() => {
+    expect run_command("{room} --max-stack 1000000000 {lots}").stdout == printed
+    refused = run_command(
+      "--rows 2 --tiles-per-row 3 --max-run 3 --max-stack {each(0, 1_000_000_001)} A:2x4"
+    )
+    expect refused.exit_code == 2 and refused.stdout == "" and refused.stderr.contains("max-stack")
+  })
+}
+
+// With no clipboard, a command prints these lines under the plan's two headings.
+fn expect_plan(command: Str, map: [Text], pulls: [Text]) {
+  stdout = "Row map (lay from row 1, each row from tile 1)\n{map.join("\n")}\n\n"
+    + "Box pull sequence (use up a lot's open box before its next one)\n{pulls.join("\n")}\n"
+  scenarios.run(main, autostart: false, () => {
+    expect run_command(command) == CommandResult { ..not_copied, stdout }
+  })
+}
+
+test "one lot may fill the whole floor, if the limits allow" {
+  expect_plan(
+    "--rows 2 --tiles-per-row 3 --max-run 3 --max-stack 2 A:2x4",
+    ["Tile   1  2  3", "Row 1  A  A  A", "Row 2  A  A  A"],
+    ["1. Lot A, box 1: open at row 1, tile 1", "2. Lot A, box 2: open at row 2, tile 2"],
+  )
+}
+
+fn single_column(names: Str) -> List<Text> {
+  ["Tile   1"] + List.filled_by(names.size, at => "Row {at + 1}  {names[at..=at]}")
+}
+
+test "a top-up breaks the main lot's stacks" {
+  expect_plan(
+    "--rows 8 --tiles-per-row 1 --max-run 1 --max-stack 2 A:2x3 B:1x2",
+    single_column("AABAABAA"),
+    [
+      "1. Lot A, box 1: open at row 1, tile 1",
+      "2. Lot B, box 1: open at row 3, tile 1",
+      "3. Lot A, box 2: open at row 5, tile 1",
+    ],
+  )
+}
+
+test "a main lot's spare box comes last" {
+  expect_plan(
+    "--rows 7 --tiles-per-row 1 --max-run 1 --max-stack 3 A:3x3 B:1x1",
+    single_column("AAABAAA"),
+    [
+      "1. Lot A, box 1: open at row 1, tile 1",
+      "2. Lot B, box 1: open at row 4, tile 1",
+      "3. Lot A, box 2: open at row 5, tile 1",
+      "4. Lot A, box 3: spare, not needed for the floor",
+    ],
+  )
+}
+
 test "a job with too much of one lot is explained, and exits with 1" {
   with_tool(() => {
     message = "no plan can keep the rules. Lot B holds 18 of the 24 tiles, "

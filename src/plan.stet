@@ -63,6 +63,7 @@ fn suggestion(job: Job) -> Text {
 
 // Says which lot holds over half of the stock, if one does.
 fn lot_over_half(job: Job) -> Text? {
-  lot = try job.lots.first_where(each => 2 * each.tiles() > job.stock)
+  id = try job.main_lot()
+  lot = job.lots[id]
   "Lot {lot.name} holds {lot.tiles()} of the {job.stock} tiles"
 }

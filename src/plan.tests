@@ -60,7 +60,7 @@ test "numbers at their limits don't overflow" {
   most = job.max_tiles
   lots: List<(Int, Int)> =
     each([(1, most / 2), (1, most / 2)], [(1, most - 2), (1, 2)], [(3, most / 10), (7, most / 10)])
-  act_out(plan_for(job_of(each(1, 2), each(1, 2), each(1, most), lots)))
+  act_out(plan_for(job_of(each(1, 2), each(1, 2), each(1, most), lots, max_stack: each(1, most))))
 }
 
 test "a tiny lot can't stand in for more than a box over its share" {
@@ -74,10 +74,11 @@ test "any small job is planned, or has no good layout" (
   rows: Few,
   width: Few,
   max_run: Few,
+  max_stack: Few,
   kinds: Kinds,
 ) {
   lots = kinds.map(((boxes, size)) => (Int(boxes), Int(size)))
-  job = job_of(rows, width, max_run, lots) catch :too_few_tiles(_, _) { return }
+  job = job_of(rows, width, max_run, lots, max_stack) catch :too_few_tiles(_, _) { return }
   if helpers.any_good_layout(job) is none {
     expect plan_for(job) fails :impossible
   } else {
@@ -133,4 +134,12 @@ fn checksum(jobs: [Job]) -> Int {
 test "plans in which no lot may stack stay as they were" {
   expect checksum(List.filled_by(500, seed => likely_job(seed))) == 889_132_497
   expect checksum(helpers.small_jobs()) == 659_738_070
+}
+
+test "with no main lot, the limit on stacks changes nothing" {
+  for seed in 0..300 {
+    job = likely_job(seed)
+    if job.lots.any(lot => 2 * lot.tiles() > job.stock) { continue }
+    expect plan_for(helpers.with_limits(job, job.room.max_run, 5)).layout == plan_for(job).layout
+  }
 }

@@ -51,7 +51,7 @@ test "following the printed plan lays a good floor, and pulls each box once" {
 }
 
 test "the map lines up names of different widths" {
-  room = job.Room { rows: 2, tiles_per_row: 3, max_run: 1 }
+  room = job.Room { rows: 2, tiles_per_row: 3, max_run: 1, max_stack: 1 }
   expect row_map(plan_for(Job(room, [job.parse_lot("4471:1x3"), job.parse_lot("色:1x3")])))
       .lines()[1..]
     == ["Tile   1     2     3", "Row 1  4471  色    4471", "Row 2  色    4471  色"]
@@ -67,7 +67,7 @@ test "boxes that the floor doesn't need are listed as spares" {
 
 test "the map is lined up as a plain table would be" {
   names = each(["A", "B", "C"], ["4471", "色", "e\u{301}"], ["👍🏽", "Row", "a-long-name"])
-  room = job.Room { rows: each(1, 9, 10), tiles_per_row: each(1, 9, 12), max_run: 2 }
+  room = job.Room { rows: each(1, 9, 10), tiles_per_row: each(1, 9, 12), max_run: 2, max_stack: 1 }
   plan = plan_for(Job(room, names.map(name => job.parse_lot("{name}:4x10"))))
 
   var cells: List<List<Text>> = [

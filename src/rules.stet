@@ -19,9 +19,26 @@ pub spec fn has_no_long_run(room: Room, layout: [LotId]) -> Bool {
   }
 }
 
-// No lot fills the same position in adjacent rows.
-pub spec fn has_no_stack(room: Room, layout: [LotId]) -> Bool {
-  every at in room.tiles_per_row..layout.size { layout[at] != layout[at - room.tiles_per_row] }
+// No lot fills the same position in more consecutive rows than it may.
+pub spec fn has_no_tall_stack(job: Job, layout: [LotId]) -> Bool {
+  every at, tile in layout {
+    stack_height(job.room, layout[..=at]) <= stack_limit(job, tile)
+  }
+}
+
+// In how many consecutive rows, ending with its own, the last tile's lot fills that position.
+pub spec fn stack_height(room: Room, tiles: [LotId]) -> Int {
+  claim result >= 1
+
+  above = tiles.size - 1 - room.tiles_per_row
+  if above < 0 or tiles[above] != tiles[tiles.size - 1] { return 1 }
+  stack_height(room, tiles[..=above]) + 1
+}
+
+// Only a lot with more than half of all the tiles may fill the same position in adjacent rows.
+pub spec fn stack_limit(job: Job, id: Int) -> Int {
+  lot = job.lots.get(id) else return 1
+  if 2 * lot.boxes * lot.tiles_per_box > job.stock { job.room.max_stack } else { 1 }
 }
 
 // In any run of rows, each lot's count is within one box of its share.
@@ -54,7 +71,7 @@ pub spec fn tiles_of(id: Int, tiles: [LotId]) -> Int { tiles.count(tile => tile 
 pub spec fn is_blended(job: Job, layout: [LotId]) -> Bool {
   covers_floor(job, layout)
     and has_no_long_run(job.room, layout)
-    and has_no_stack(job.room, layout)
+    and has_no_tall_stack(job, layout)
     and keeps_shares(job, layout)
 }
 
@@ -68,7 +85,7 @@ pub fn check(job: Job, layout: [LotId]) -> Bool {
 
   check_cover(job, layout)
     and check_runs(job.room, layout)
-    and check_stacks(job.room, layout)
+    and check_stacks(job, layout)
     and check_shares(job, layout)
 }
 
@@ -99,11 +116,15 @@ fn check_runs(room: Room, layout: [LotId]) -> Bool {
   true
 }
 
-fn check_stacks(room: Room, layout: [LotId]) -> Bool {
-  claim result == has_no_stack(room, layout)
+fn check_stacks(job: Job, layout: [LotId]) -> Bool {
+  claim result == has_no_tall_stack(job, layout)
 
-  for at in room.tiles_per_row..layout.size {
-    if layout[at] == layout[at - room.tiles_per_row] { return false }
+  var heights = List<Int>()
+  for at, tile in layout {
+    above = at - job.room.tiles_per_row
+    height = if layout.get(above) == tile { heights[above] + 1 } else { 1 }
+    if height > job.max_stack_of(tile) { return false }
+    heights.push(height)
   }
 
   true

@@ -21,6 +21,17 @@ test "a lot never lies under itself" {
   expect not check(job, layout_of(each("ABC/ACB", "ABC/CBA", "ABC/BAC")))
 }
 
+test "the main lot may stack up to the limit, and no other lot may stack" {
+  job = job_of(4, 2, 2, [(1, 9), (1, 4), (1, 4)], max_stack: 2)
+  expect check(job, layout_of("AB/AA/BA/AC"))
+  expect not check(job, layout_of(each("AB/AA/AC/BA", "BA/AB/AC/AA", "AB/AB/CA/AA")))
+}
+
+test "a lot with exactly half of the tiles may not stack" {
+  expect check(job_of(2, 1, 1, [(1, 5), (1, 4)], max_stack: 2), layout_of("A/A"))
+  expect not check(job_of(2, 1, 1, [(1, 4), (1, 4)], max_stack: 2), layout_of("A/A"))
+}
+
 test "a lot may be exactly one box from its share, and no further" {
   lots = [(2, 1), (1, 2), (1, 2), (1, 2)]  // A's share of 4 tiles is 1, and its box is 1.
   expect check(job_of(1, 4, 2, lots), layout_of(each("AABC", "BBCD")))
@@ -36,7 +47,8 @@ test "the shares hold for runs in the middle of the floor too" {
 
 test "the check agrees with the model on every layout of a small floor" {
   (rows, width) = each((1, 6), (2, 3), (3, 2), (6, 1))
-  job = job_of(rows, width, each(1, 2), each([(2, 1), (2, 1), (2, 1)], [(4, 1), (1, 3), (1, 2)]))
+  lots = each([(2, 1), (2, 1), (2, 1)], [(4, 1), (1, 3), (1, 2)], [(1, 2), (2, 3), (1, 2)])
+  job = job_of(rows, width, each(1, 2), lots, max_stack: each(1, 2, 3))
   for number in 0..729 {
     layout = List.filled_by(6, at => LotId(number / 3.pow(at) % 3))
     expect check(job, layout) == obeys_spec(job, layout)

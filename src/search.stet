@@ -8,7 +8,7 @@ part proofs/fitting, proofs/found, proofs/impossible
 import ./job { Job, Lot, LotId, Room }
 import ./limits { Range }
 import ./pattern { Pattern }
-import ./rules { excess, is_blended, is_impossible, rows_of, tiles_of }
+import ./rules { excess, is_blended, is_impossible, rows_of, stack_height, stack_limit, tiles_of }
 
 pub type Outcome = found(List<LotId>) | impossible | gave_up
 
@@ -80,9 +80,10 @@ type Floor {
   job: read Job,
   ranges: [Range],
   layout: List<LotId> = [],
-  run_lengths: List<Int> = [],  // For each tile, the length of the run in its row that it ends.
-  laid: List<Int>,              // For each lot.
-  leeways: List<List<Leeway>>,  // For each row that's been reached, and each lot.
+  run_lengths: List<Int> = [],    // For each tile, the length of the run in its row that it ends.
+  stack_heights: List<Int> = [],  // Likewise for the stack in its column.
+  laid: List<Int>,                // For each lot.
+  leeways: List<List<Leeway>>,    // For each row that's been reached, and each lot.
 }
 
 // What the rows before one row leave open to a lot. Its excess is how far its count is above its
@@ -189,8 +190,12 @@ fn Floor.has_tile_to_spare(self, id: LotId) -> Bool {
 }
 
 fn Floor.suits_neighbors(self, id: LotId) -> Bool {
-  above = @layout.get(@layout.size - @job.room.tiles_per_row)
-  above != id and @run_length_with(id) <= @job.room.max_run
+  @stack_height_with(id) <= @job.max_stack_of(id) and @run_length_with(id) <= @job.room.max_run
+}
+
+fn Floor.stack_height_with(self, id: LotId) -> Int {
+  above = @layout.size - @job.room.tiles_per_row
+  if @layout.get(above) == id { @stack_heights[above] + 1 } else { 1 }
 }
 
 fn Floor.run_length_with(self, id: LotId) -> Int {
@@ -206,6 +211,7 @@ fn Floor.lay(edit self, id: LotId) {
 
   proof next_place(@job.room, @layout.size)
   @run_lengths.push(@run_length_with(id))
+  @stack_heights.push(@stack_height_with(id))
   @layout.push(id)
   prove @layout[..@layout.size - 1] == old @layout
   @laid[id] += 1
@@ -240,6 +246,7 @@ fn Floor.take_up(edit self) -> LotId {
 
   if @is_between_rows() { _ = @leeways.pop() }
   _ = @run_lengths.pop()
+  _ = @stack_heights.pop()
   id = @layout.pop() else panic("there's a tile to take up")
   @laid[id] -= 1
   id

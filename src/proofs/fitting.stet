@@ -10,7 +10,7 @@ spec fn fits(job: Job, ranges: [Range], tiles: [LotId], id: LotId) -> Bool {
     and owed_by_lots(job, ranges, tiles, job.lots.size) - min(owed(job, ranges, tiles, id), 1)
       < width - tiles.size % width
     and tiles_of(id, tiles) < min(row_most(job, ranges, tiles, id), ranges[id].most)
-    and tiles.get(tiles.size - width) != id
+    and stack_height(job.room, tiles + [id]) <= stack_limit(job, id)
     and run_length(job.room, tiles + [id]) <= job.room.max_run
 }
 
@@ -93,6 +93,7 @@ spec fn Floor.is_up_to_date(self) -> Bool {
     and @laid.size == @job.lots.size
     and every id, laid in @laid { laid == tiles_of(id, @layout) }
     and are_run_lengths(@job.room, @layout, @run_lengths)
+    and are_stack_heights(@job.room, @layout, @stack_heights)
     and are_leeways(@job, @ranges, @layout, @leeways)
 }
 
@@ -103,6 +104,11 @@ spec fn are_run_lengths(room: Room, tiles: [LotId], lengths: [Int]) -> Bool {
   not tiles.is_empty()
     and length == run_length(room, tiles)
     and are_run_lengths(room, tiles[..tiles.size - 1], lengths[..lengths.size - 1])
+}
+
+spec fn are_stack_heights(room: Room, tiles: [LotId], heights: [Int]) -> Bool {
+  heights.size == tiles.size
+    and every at, height in heights { height == stack_height(room, tiles[..=at]) }
 }
 
 spec fn are_leeways(job: Job, ranges: [Range], tiles: [LotId], leeways: [List<Leeway>]) -> Bool {

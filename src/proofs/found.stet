@@ -7,7 +7,7 @@ proof fn full_floor_is_blended(job: Job, ranges: [Range], layout: [LotId]) {
   claim is_blended(job, layout)
 
   prove every at, tile in layout {
-    tile < job.lots.size and layout[..at].get(at - job.room.tiles_per_row) != tile
+    tile < job.lots.size and stack_height(job.room, layout[..=at]) <= stack_limit(job, tile)
   } by {
     each_fits(job, ranges, layout, at)
   }

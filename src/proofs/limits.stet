@@ -94,7 +94,7 @@ proof fn spacing_is_bound(job: Job, rows: Int, id: Int, two_rows_shorter: Range)
       }
     }
   } by {
-    several_rows(job.room, layout, id, start, rows)
+    several_rows(job, layout, id, start, rows)
   }
 }
 
@@ -129,22 +129,30 @@ proof fn start_of_row(room: Room, layout: [LotId], id: Int, row: Int, size: Int)
   }
 }
 
-proof fn several_rows(room: Room, layout: [LotId], id: Int, start: Int, rows: Int) {
-  require layout.size == room.rows * room.tiles_per_row, has_no_stack(room, layout)
+proof fn several_rows(job: Job, layout: [LotId], id: Int, start: Int, rows: Int) {
+  spec room = job.room
+
+  require layout.size == room.rows * room.tiles_per_row, has_no_tall_stack(job, layout)
+  require rules.stack_limit(job, id) == 1
   require 0 <= start, 2 <= rows, start + rows <= room.rows
+
   claim in_run(room, layout, id, start, rows)
     <= in_run(room, layout, id, start, rows - 2) + room.tiles_per_row
   claim in_run(room, layout, id, start, rows) + in_run(room, layout, id, start + 1, rows - 2)
     <= (rows - 1) * room.tiles_per_row
 
-  runs_a_row_apart(room, layout, id, start + rows - 2, 1)  // The last two rows.
-  runs_a_row_apart(room, layout, id, start, rows - 1)      // This counts the inner rows twice.
+  runs_a_row_apart(job, layout, id, start + rows - 2, 1)  // The last two rows.
+  runs_a_row_apart(job, layout, id, start, rows - 1)      // This counts the inner rows twice.
 }
 
 // A lot fills at most one of a place and the place under it.
-proof fn runs_a_row_apart(room: Room, layout: [LotId], id: Int, start: Int, rows: Int) {
-  require layout.size == room.rows * room.tiles_per_row, has_no_stack(room, layout)
+proof fn runs_a_row_apart(job: Job, layout: [LotId], id: Int, start: Int, rows: Int) {
+  spec room = job.room
+
+  require layout.size == room.rows * room.tiles_per_row, has_no_tall_stack(job, layout)
+  require rules.stack_limit(job, id) == 1
   require 0 <= start, 0 <= rows, start + rows < room.rows
+
   claim in_run(room, layout, id, start, rows) + in_run(room, layout, id, start + 1, rows)
     <= rows * room.tiles_per_row
 }
@@ -188,6 +196,6 @@ proof fn when_nothing_fits(job: Job, rows: Int, id: Int, least: Int, most: Int) 
       2 * least <= rows * job.room.tiles_per_row
     }
   } by {
-    runs_a_row_apart(job.room, layout, id, 0, rows)
+    runs_a_row_apart(job, layout, id, 0, rows)
   }
 }
