@@ -129,6 +129,37 @@ pub fn likely_job(seed: Int) -> Job {
   job_of(rows, width, rng.between(1, 3), lots)
 }
 
+// An everyday job has 6 to 30 rows of 5 to 25 tiles, and 2 to 4 lots in boxes of 4 to 15, bought 5
+// to 15% over. This one has a main lot, and both of its limits are its `main_ratio`.
+pub fn everyday_job(seed: Int) -> Job {
+  var rng = random.new(seed)
+  loop {
+    (rows, width) = (rng.between(6, 30), rng.between(5, 25))
+    wanted = rows * width * rng.between(105, 115) / 100
+    var weights = List.filled_by(rng.between(1, 3), _ => rng.between(100, 1000))
+    weights.push(weights.sum() * rng.between(100, if rng.chance(0.5) { 600 } else { 3000 }) / 100)
+    rng.shuffle(edit weights)
+    lots = weights.map(weight => {
+      size = rng.between(4, 15)
+      (max((wanted * weight / weights.sum() + size / 2) / size, 1), size)
+    })
+
+    tiles = lots.map(((boxes, size)) => boxes * size)
+    is_everyday = 105 * rows * width <= 100 * tiles.sum() <= 115 * rows * width
+    if is_everyday and tiles.any(own => 2 * own > tiles.sum()) {
+      job = job_of(rows, width, 1, lots)
+      return with_limits(job, main_ratio(job), main_ratio(job))
+    }
+  }
+}
+
+// The largest lot's tiles divided by all the others', rounded up.
+pub fn main_ratio(job: Job) -> Int {
+  tiles = job.lots.map(lot => lot.boxes * lot.tiles_per_box)
+  most = tiles.max() else panic("a job has a lot")
+  most.ceil_div(tiles.sum() - most)
+}
+
 // A job that's known to have a plan, since it's made to fit a floor that's laid first. Lot A goes
 // nearly everywhere that it can, and the boxes are the smallest that keep the shares.
 pub fn job_with_layout(seed: Int) -> (Job, List<LotId>) {

@@ -39,6 +39,11 @@ pub fn Job.is_main(self, id: LotId) -> Bool { 2 * @lots[id].tiles() > @stock }
 
 pub fn Job.main_lot(self) -> LotId? { @lots.find_where(lot => 2 * lot.tiles() > @stock) }
 
+// The main lot, if it may fill the same position in adjacent rows.
+pub fn Job.stacking_lot(self) -> LotId? {
+  if @room.max_stack > 1 { @main_lot() } else { none }
+}
+
 // The most consecutive rows in which a lot may fill one position.
 pub fn Job.max_stack_of(self, id: LotId) -> Count {
   if @is_main(id) { @room.max_stack } else { 1 }

@@ -4,7 +4,11 @@
 // Each lot gets a target, and a place goes to the lot that's furthest behind it. That alone jams
 // when a lot needs nearly half of the floor. So the floor is also colored like a checkerboard, and
 // the largest lot keeps to the dark places, and the next largest to the light ones.
+//
+// A main lot that may stack needs more than that. It keeps to the places between its breaks, and
+// the other lots share what it leaves.
 import random
+import ./breaks { Breaks }
 import ./job { Job, LotId, Room, max_tiles }
 import ./limits { Range }
 
@@ -16,9 +20,15 @@ pub type Pattern {
   head_starts: List<Tiles>,
   dark_lot: LotId,
   light_lot: LotId?,
+  // If the main lot may stack, it's the dark lot, and these replace the checkerboard.
+  quotas: List<Int>?,
   seed: Int,
   jitter: Jitter,  // How many tiles' worth of chance goes into each choice.
-} where room.area() <= max_tiles, targets.size <= max_tiles, head_starts.size == targets.size
+}
+  where room.area() <= max_tiles,
+    targets.size <= max_tiles,
+    head_starts.size == targets.size,
+    if quotas is some(each) { each.size == room.area() }
 
 // These limits keep a preference from overflowing.
 type Tiles = Int where -max_tiles <= it <= max_tiles
@@ -33,21 +43,25 @@ pub fn Pattern.new(job: Job, ranges: [Range], attempt: Int) -> Pattern {
   var rng = random.new(attempt)
   dark_in_first_row =
     rng.between(choices.least, if attempt == 0 { choices.least } else { choices.most })
-  dark_places = room.rows / 2 * room.tiles_per_row + room.rows % 2 * dark_in_first_row
+  planned = job.stacking_lot().map(_ => Breaks(room, is_safe: attempt % 4 < 2, edit rng))
+  dark_places = planned.map(each => each.places_left())
+    else (room.rows / 2 * room.tiles_per_row + room.rows % 2 * dark_in_first_row)
   targets = fair_targets(job, ranges, dark_places)
   head_starts: List<Tiles> = job.lots.map(lot => {
     if attempt % 2 == 0 { 0 } else { rng.between(-lot.tiles_per_box, lot.tiles_per_box) }
   })
 
   largest_first = List.filled_by(targets.size, id => LotId(id)).sorted_by(id => -targets[id])
+  dark_lot = job.stacking_lot() else largest_first[0]
 
   Pattern {
     room,
     dark_in_first_row,
     targets: targets.map(target => Tiles(target)),
     head_starts,
-    dark_lot: largest_first[0],
+    dark_lot,
     light_lot: largest_first.get(1),
+    quotas: planned.map(each => each.quotas(targets[dark_lot], edit rng)),
     seed: attempt,
     jitter: (attempt + 1) % 4,
   }
@@ -94,7 +108,11 @@ pub fn Pattern.preference(self, place: Size, id: LotId, laid: Int) -> Int {
   require 0 <= laid <= place < @room.area(), id < @targets.size
   claim never panics
 
-  if @home_of(id) is some(home) {
+  if @quotas is some(quotas) {
+    if id == @dark_lot {
+      return if laid < quotas[place] { Int.max_value() } else { Int.min_value() }
+    }
+  } else if @home_of(id) is some(home) {
     if @color_of(place) != home { return Int.min_value() }
     places_left = @count_before(@room.area(), home) - @count_before(place, home)
     if @targets[id] - laid >= places_left { return Int.max_value() }

@@ -27,6 +27,28 @@ test "a job that's made to fit a crowded floor gets a layout" {
   for seed in 0..1000 { expect is_solved(job_with_layout(seed).0) }
 }
 
+test "an everyday job gets a layout when both limits are its main lot's ratio to the rest" {
+  for seed in 0..1000 { expect is_solved(helpers.everyday_job(seed)) }
+}
+
+test "letting the main lot stack doesn't lose a layout" {
+  for seed in 0..2000 {
+    job = likely_job(seed)
+    if job.main_lot() is none or search(job) is not :found(_) { continue }
+    for max_stack in [2, 30] {
+      expect is_solved(helpers.with_limits(job, job.room.max_run, max_stack))
+    }
+  }
+}
+
+test "a main lot and a top-up are solved" {
+  expect is_solved(job_of(12, 14, 2, [(12, 10), (7, 10)], max_stack: 2))
+  expect is_solved(job_of(30, 25, 4, [(150, 4), (15, 10)], max_stack: 4))  // No tile is spare.
+
+  // Each column needs one.
+  expect is_solved(job_of(30, 25, 25, [(75, 10), (2, 13)], max_stack: 29))
+}
+
 test "jobs with no slack are solved" {
   expect is_solved(job_of(20, 30, 1, [(30, 10), (30, 10)]))  // Only a checkerboard will do.
   expect is_solved(job_of(20, 30, 1, [(30, 10), (29, 10), (1, 10)]))

@@ -1,0 +1,75 @@
+// Where a main lot that may stack would rather give way to the other lots. Like the rest of the
+// search's taste, no rule depends on it.
+//
+// Waiting until a run or a stack is at its limit fails, since every column's stack gets there in
+// the same row. So the breaks are planned. Each row has one in every `period` places, and each of
+// `period` rows in turn starts them at a different position, which breaks every column as often.
+import random { Rng }
+import ./job { Room }
+
+pub type Breaks { is_break: List<Bool> }  // For each place.
+
+// With `is_safe`, the breaks are close enough for both limits. Otherwise they may only suit one,
+// which leaves more places to the main lot, and leaves the other limit to the search.
+pub fn Breaks.new(room: Room, is_safe: Bool, edit rng: Rng) -> Breaks {
+  width = room.tiles_per_row
+  var periods = List<Int>()
+  if room.max_run < width { periods.push(room.max_run + 1) }
+  if room.max_stack < room.rows { periods.push(room.max_stack + 1) }
+
+  var is_break = List.filled(room.area(), false)
+  shortest = periods.min() else return Breaks { is_break }
+  period = if is_safe { shortest } else { rng.between(shortest, periods.max() else shortest) }
+  starts = scrambled(period, edit rng)
+  for row in 0..room.rows {
+    var position = starts[row % period]
+    while position < width {
+      is_break[row * width + position] = true
+      position += period
+    }
+  }
+
+  Breaks { is_break }
+}
+
+// The numbers below `size`, in an order where any stretch has both low and high ones. Stepping by
+// the golden ratio does that, and a little chance keeps the breaks from lining up.
+fn scrambled(size: Int, edit rng: Rng) -> List<Int> {
+  offset = rng.float()
+  keys = List.filled_by(size, at => {
+    key = offset + 0.618034 * F64(at) + 3.0 * rng.float() / F64(size)
+    key - key.floor()
+  })
+
+  var numbers = List.filled(size, 0)
+  for number, at in List.filled_by(size, at => at).sorted_by(at => keys[at]) {
+    numbers[at] = number
+  }
+
+  numbers
+}
+
+pub fn Breaks.places_left(self) -> Int { @is_break.count(is_break => not is_break) }
+
+// For each place, the main lot is wanted there if it has laid fewer tiles than this. To finish at
+// `target`, it also skips one place, picked by chance, in each of several equal stretches.
+pub fn Breaks.quotas(self, target: Int, edit rng: Rng) -> List<Int> {
+  places = @places_left()
+  skips = places - target
+  var is_skipped = List.filled(places, false)
+  for skip in 0..skips {
+    is_skipped[rng.between(skip * places / skips, (skip + 1) * places / skips - 1)] = true
+  }
+
+  var quotas = List<Int>(), passed = 0, laid = 0
+  for is_break in @is_break {
+    if not is_break {
+      if not is_skipped[passed] { laid += 1 }
+      passed += 1
+    }
+
+    quotas.push(if is_break { 0 } else { laid })
+  }
+
+  quotas
+}
