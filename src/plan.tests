@@ -1,4 +1,6 @@
-import ./helpers { column_counts, job_in_step_with_rows, job_of, likely_job }
+import ./helpers {
+  column_counts, everyday_job, job_in_step_with_rows, job_of, likely_job, with_limits,
+}
 
 fn plan_for(job: Job) -> Plan { Plan(job, search.usual_steps(job)) }
 
@@ -119,6 +121,39 @@ test "so is a lot whose share is a whole number of tiles in each row" {
   for seed in 0..500 { expect_even_across(plan_for(job_in_step_with_rows(seed))) }
 }
 
+// Whether five tiles of one smaller lot lie corner to corner in a straight line.
+fn has_diagonal(plan: Plan) -> Bool {
+  width = plan.job.room.tiles_per_row
+  for at, id in plan.layout {
+    if helpers.is_over_half(plan.job, id) { continue }
+    for across in [-1, 1] {
+      is_line = [1, 2, 3, 4].all(step => plan.layout.get(at + step * (width + across)) == id)
+      if is_line and 0 <= at % width + 4 * across < width { return true }
+    }
+  }
+
+  false
+}
+
+test "loose limits don't let a top-up gather, or draw a diagonal line" {
+  for seed in 0..500 {
+    tight = everyday_job(seed)
+    ratio = helpers.main_ratio(tight)
+    for limit in [2 * ratio, job.max_tiles] {
+      plan = plan_for(with_limits(tight, limit, limit))
+      expect helpers.obeys_spec(plan.job, plan.layout)
+      expect_even_across(plan)
+      expect ratio < 4 or not has_diagonal(plan)
+    }
+  }
+}
+
+test "a few tiles are evened out across a very wide room" {
+  for boxes in 2..=6 {
+    expect_even_across(plan_for(job_of(30, 300, 300, [(900, 10), (boxes, 10)], max_stack: 30)))
+  }
+}
+
 // A checksum of the layouts of many jobs, and of which ones have none.
 fn checksum(jobs: [Job]) -> Int {
   var sum = 0
@@ -140,6 +175,6 @@ test "with no main lot, the limit on stacks changes nothing" {
   for seed in 0..300 {
     job = likely_job(seed)
     if job.lots.any(lot => 2 * lot.tiles() > job.stock) { continue }
-    expect plan_for(helpers.with_limits(job, job.room.max_run, 5)).layout == plan_for(job).layout
+    expect plan_for(with_limits(job, job.room.max_run, 5)).layout == plan_for(job).layout
   }
 }

@@ -3,6 +3,8 @@
 // The search only looks at a lot's share of the rows. Row after row, it tends to put a small lot in
 // the same few positions, which shows as a band down the room. Swapping two tiles of one row can
 // mend that, and leaves every row's counts as they were.
+part scatter
+
 import random
 import ./job { Job, LotId, Room }
 import ./rules { is_blended, rows_of, tiles_of }
@@ -16,6 +18,8 @@ pub fn across_columns(job: Job, edit layout: List<LotId>) {
   claim is_blended(job, layout)
 
   var surpluses = Surpluses(job, layout)
+  if job.stacking_lot() is some(main) { return scatter(job, main, edit layout, edit surpluses) }
+
   var rows = List.filled_by(job.room.rows, row => row), rng = random.new(0)
   for _ in 0..passes {
     for column in 0..job.room.tiles_per_row - 1 {
@@ -78,7 +82,7 @@ fn Surpluses.record(edit self, swap: Swap) {
   }
 }
 
-// Swaps two tiles of a row, unless either would then touch a tile of its own lot.
+// Swaps two tiles of a row, unless either would be out of place.
 fn try_swap(job: Job, edit layout: List<LotId>, row: Int, left: Int, right: Int) -> Bool {
   proved require 0 <= row < job.room.rows, 0 <= left < right < job.room.tiles_per_row
   proved require is_blended(job, layout)
@@ -86,10 +90,44 @@ fn try_swap(job: Job, edit layout: List<LotId>, row: Int, left: Int, right: Int)
 
   (a, b) = (row * job.room.tiles_per_row + left, row * job.room.tiles_per_row + right)
   layout.swap(a, b)
-  if stands_alone(job.room, layout, a) and stands_alone(job.room, layout, b) { return true }
+  if is_in_place(job, layout, a) and is_in_place(job, layout, b) { return true }
 
   layout.swap(a, b)
   false
+}
+
+// A lot that may stack has to keep to its limits, and any other mustn't touch its own tiles.
+fn is_in_place(job: Job, layout: [LotId], at: Int) -> Bool {
+  if job.max_stack_of(layout[at]) == 1 { return stands_alone(job.room, layout, at) }
+
+  run_through(job.room, layout, at) <= job.room.max_run
+    and stack_through(job.room, layout, at) <= job.room.max_stack
+}
+
+// The length of the run that a tile is in.
+fn run_through(room: Room, layout: [LotId], at: Int) -> Int {
+  row_start = at - at % room.tiles_per_row
+  var start = at, end = at + 1
+  while start > row_start and layout[start - 1] == layout[at] { start -= 1 }
+  while end < row_start + room.tiles_per_row and layout[end] == layout[at] { end += 1 }
+  end - start
+}
+
+// The height of the stack that a tile is in.
+fn stack_through(room: Room, layout: [LotId], at: Int) -> Int {
+  width = room.tiles_per_row
+  var top = at, bottom = at, height = 1
+  while layout.get(top - width) == layout[at] {
+    top -= width
+    height += 1
+  }
+
+  while layout.get(bottom + width) == layout[at] {
+    bottom += width
+    height += 1
+  }
+
+  height
 }
 
 fn stands_alone(room: Room, layout: [LotId], at: Int) -> Bool {
