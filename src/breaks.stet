@@ -1,25 +1,43 @@
 // Where a main lot that may stack would rather give way to the other lots. Like the rest of the
 // search's taste, no rule depends on it.
 //
-// Waiting until a run or a stack is at its limit fails, since every column's stack gets there in
-// the same row. So the breaks are planned. Each row has one in every `period` places, and each of
-// `period` rows in turn starts them at a different position, which breaks every column as often.
+// Waiting until a run or a stack is at its limit usually fails, since every column's stack gets
+// there in the same row. So the breaks are staggered. Each row has one in every `period` places,
+// and each of `period` rows in turn starts them at a different position, which breaks every column
+// as often.
 import random { Rng }
 import ./job { Room }
 
 pub type Breaks { is_break: List<Bool> }  // For each place.
 
-// With `is_safe`, the breaks are close enough for both limits. Otherwise they may only suit one,
-// which leaves more places to the main lot, and leaves the other limit to the search.
-pub fn Breaks.new(room: Room, is_safe: Bool, edit rng: Rng) -> Breaks {
+pub type Spacing =
+  | close  // Staggered, and close enough for both limits.
+  | wide   // Staggered, but they may only suit the looser limit, and leave the other to the search.
+  | late   // Only at the limits. That can take the fewest, in a room that's not much larger.
+
+pub fn Breaks.new(room: Room, spacing: Spacing, edit rng: Rng) -> Breaks {
   width = room.tiles_per_row
+  if spacing is :late {
+    return Breaks {
+      is_break: List.filled_by(room.area(), place => {
+        (place % width + 1) % (room.max_run + 1) == 0
+          or (place / width + 1) % (room.max_stack + 1) == 0
+      }),
+    }
+  }
+
   var periods = List<Int>()
   if room.max_run < width { periods.push(room.max_run + 1) }
   if room.max_stack < room.rows { periods.push(room.max_stack + 1) }
 
   var is_break = List.filled(room.area(), false)
   shortest = periods.min() else return Breaks { is_break }
-  period = if is_safe { shortest } else { rng.between(shortest, periods.max() else shortest) }
+  period = if spacing is :close {
+    shortest
+  } else {
+    rng.between(shortest, periods.max() else shortest)
+  }
+
   starts = scrambled(period, edit rng)
   for row in 0..room.rows {
     var position = starts[row % period]

@@ -1,17 +1,23 @@
-fn breaks_for(rows: Int, tiles_per_row: Int, max_run: Int, max_stack: Int) -> Breaks {
+fn breaks_for(
+  rows: Int,
+  tiles_per_row: Int,
+  max_run: Int,
+  max_stack: Int,
+  spacing: Spacing = :close,
+) -> Breaks {
   var rng = random.new(0)
-  Breaks(Room { rows, tiles_per_row, max_run, max_stack }, is_safe: true, edit rng)
+  Breaks(Room { rows, tiles_per_row, max_run, max_stack }, spacing, edit rng)
 }
 
 type Few = Int where 1 <= it <= 12
 
-test "safe breaks leave no run or stack over its limit" (
+test "close or late breaks leave no run or stack over its limit" (
   rows: Few,
   width: Few,
   max_run: Few,
   max_stack: Few,
 ) {
-  is_break = breaks_for(rows, width, max_run, max_stack).is_break
+  is_break = breaks_for(rows, width, max_run, max_stack, each(:close, :late)).is_break
   for row in 0..rows {
     across = is_break[row * width..(row + 1) * width]
     for start in 0..width - max_run { expect across[start..=start + max_run].has(true) }

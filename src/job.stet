@@ -95,6 +95,11 @@ pub fn Job.new(room: Room, take lots: List<Lot>) -> Job {
   Job { room, lots, stock }
 }
 
+// The same job, with other limits on its runs and stacks.
+pub fn Job.with_limits(self, max_run: Count, max_stack: Count) -> Job {
+  Job { ..self, room: Room { ..@room, max_run, max_stack } }
+}
+
 // The text is the lot's name, a colon, its number of boxes, an x, and the tiles in each box.
 pub spec fn spells_lot(text: [u8], lot: Lot) -> Bool {
   amounts = text.strip_prefix(lot.name.bytes + ":") else return false

@@ -2,6 +2,7 @@ import cli
 import io
 import system
 import user
+import ./advice
 import ./job { Count, Job, Room }
 import ./lines
 import ./plan { Plan }
@@ -84,6 +85,15 @@ fn print_and_copy(planned: Plan) -> Bool {
   user.any_copy(report.pull_sequence(planned))
 }
 
+// Says why there's no plan, and what limits would get one.
+fn refusal(reason: plan.NoPlan, wanted: Job) -> Text {
+  proved require reason is :gave_up or rules.is_impossible(wanted)
+
+  message = reason.message(wanted)
+  limits = advice.looser_limits(wanted) else return message
+  "{message} {limits.suggestion()}"
+}
+
 fn complain(exit_code: u8, message: Str) -> u8 {
   io.report(exit_code, "dyelot: {system.unquoted_line(message)}")
 }
@@ -94,7 +104,7 @@ fn main() -> u8 {
   options = cli.read<Options>("dyelot") catch e { return cli.report(e) }
   wanted = read_job(options) catch e { return complain(2, e.message()) }
   steps = search.usual_steps(wanted)
-  planned = Plan(wanted, steps) catch e { return complain(1, e.message(wanted)) }
+  planned = Plan(wanted, steps) catch e { return complain(1, refusal(e, wanted)) }
   is_copied = print_and_copy(planned) catch e {
     return complain(3, "the plan couldn't be printed, so nothing was copied: {e.text()}")
   }

@@ -180,8 +180,56 @@ test "a main lot's spare box comes last" {
 test "a job with too much of one lot is explained, and exits with 1" {
   with_tool(() => {
     message = "no plan can keep the rules. Lot B holds 18 of the 24 tiles, "
-      + "which is too many to spread out. Swap some of its boxes for other lots."
+      + "which is too many to spread out. Swap some of its boxes for other lots. "
+      + "Or try --max-run 3 --max-stack 3."
     expect run_command("{room} A:2x3 B:6x3") == failure(1, message)
     expect Exec.calls.is_empty()
+  })
+}
+
+test "a refusal ends with limits that do get a plan" {
+  (job, given, advised) = each(
+    (
+      "--rows 12 --tiles-per-row 14 4471:12x10 4472:7x10",
+      "--max-run 2",
+      "--max-run 2 --max-stack 2",
+    ),
+    ("--rows 3 --tiles-per-row 4 A:2x6", "--max-run 2", "--max-run 4 --max-stack 3"),
+    (
+      "--rows 2 --tiles-per-row 3 A:2x2 B:1x2",
+      "--max-run 1 --max-stack 2",
+      "--max-run 2 --max-stack 2",
+    ),
+    (
+      "--rows 1 --tiles-per-row 7 A:2x3 B:1x1",
+      "--max-run 1 --max-stack 5",
+      "--max-run 3 --max-stack 5",
+    ),
+  )
+
+  with_tool(() => {
+    refused = run_command("{given} {job}")
+    expect refused.exit_code == 1 and refused.stdout == "" and Exec.calls.is_empty()
+    expect refused.stderr.ends_with("for other lots. Or try {advised}.\n")
+    expect run_command("{advised} {job}").exit_code == 0
+  })
+}
+
+test "giving up ends with advice too" {
+  with_tool(() => {
+    message = "the search gave up without a plan, though there may be one. Lot A holds 88 of the "
+      + "110 tiles, so it may help to swap some of its boxes for other lots. "
+      + "Or try --max-run 5 --max-stack 4."
+    expect run_command("--rows 11 --tiles-per-row 9 --max-run 5 --max-stack 3 A:8x11 B:2x11")
+      == failure(1, message)
+  })
+}
+
+test "with no main lot, there's no advice" {
+  with_tool(() => {
+    message = "no plan can keep the rules. Small boxes leave little slack in the shares, "
+      + "so try another mix of boxes."
+    expect run_command("--rows 6 --tiles-per-row 3 --max-run 1 A:9x1 B:8x1 C:4x1")
+      == failure(1, message)
   })
 }

@@ -8,7 +8,7 @@
 // A main lot that may stack needs more than that. It keeps to the places between its breaks, and
 // the other lots share what it leaves.
 import random
-import ./breaks { Breaks }
+import ./breaks { Breaks, Spacing }
 import ./job { Job, LotId, Room, max_tiles }
 import ./limits { Range }
 
@@ -36,6 +36,8 @@ type Jitter = Int where 0 <= it <= 3
 
 type Color = dark | light
 
+const spacings: List<Spacing> = [:close, :close, :wide, :wide, :late]
+
 // Each attempt gets a different pattern, and the same one on every run.
 pub fn Pattern.new(job: Job, ranges: [Range], attempt: Int) -> Pattern {
   room = job.room
@@ -43,7 +45,7 @@ pub fn Pattern.new(job: Job, ranges: [Range], attempt: Int) -> Pattern {
   var rng = random.new(attempt)
   dark_in_first_row =
     rng.between(choices.least, if attempt == 0 { choices.least } else { choices.most })
-  planned = job.stacking_lot().map(_ => Breaks(room, is_safe: attempt % 4 < 2, edit rng))
+  planned = job.stacking_lot().map(_ => Breaks(room, spacings[attempt % spacings.size], edit rng))
   dark_places = planned.map(each => each.places_left())
     else (room.rows / 2 * room.tiles_per_row + room.rows % 2 * dark_in_first_row)
   targets = fair_targets(job, ranges, dark_places)

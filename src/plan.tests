@@ -148,6 +148,23 @@ test "loose limits don't let a top-up gather, or draw a diagonal line" {
   }
 }
 
+test "tight limits don't let a top-up gather either" {
+  for seed in 0..1000 { expect_even_across(plan_for(everyday_job(seed))) }
+}
+
+test "a small lot is evened out even if its tiles can't move within their rows" {
+  expect_even_across(
+    plan_for(job_of(26, 24, 20, [(85, 8), (1, 10), (1, 10), (2, 7)], max_stack: 20))
+  )
+  expect_even_across(plan_for(job_of(30, 16, 15, [(2, 11), (1, 12), (81, 6)], max_stack: 15)))
+}
+
+test "a job isn't refused for its looks" {
+  // Every row needs another lot in its middle, and there's no tile to spare for anywhere else.
+  plan = plan_for(job_of(20, 7, 3, [(12, 10), (1, 10), (1, 10)], max_stack: 20))
+  expect column_counts(plan.job, plan.layout, 0) == [20, 20, 20, 0, 20, 20, 20]
+}
+
 test "a few tiles are evened out across a very wide room" {
   for boxes in 2..=6 {
     expect_even_across(plan_for(job_of(30, 300, 300, [(900, 10), (boxes, 10)], max_stack: 30)))

@@ -13,7 +13,11 @@ import ./rules { excess, is_blended, is_impossible, rows_of, stack_height, stack
 pub type Outcome = found(List<LotId>) | impossible | gave_up
 
 // A step lays a tile or takes one up. Nearly every job takes about one for each tile.
-pub fn usual_steps(job: Job) -> Int { 10_000_000 + 20 * job.room.area() }
+//
+// Where the main lot may stack, more steps hardly ever help, and advice may take a dozen searches.
+pub fn usual_steps(job: Job) -> Int {
+  (if job.stacking_lot() is none { 10_000_000 } else { 1_000_000 }) + 20 * job.room.area()
+}
 
 pub fn find_layout(job: Job, max_steps: Int) -> Outcome {
   claim if result is :found(layout) { is_blended(job, layout) }

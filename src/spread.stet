@@ -3,9 +3,9 @@
 // The search only looks at a lot's share of the rows. Row after row, it tends to put a small lot in
 // the same few positions, which shows as a band down the room. Swapping two tiles of one row can
 // mend that, and leaves every row's counts as they were.
-part scatter
+part scatter, unpin
 
-import random
+import random { Rng }
 import ./job { Job, LotId, Room }
 import ./rules { is_blended, rows_of, tiles_of }
 
@@ -18,7 +18,11 @@ pub fn across_columns(job: Job, edit layout: List<LotId>) {
   claim is_blended(job, layout)
 
   var surpluses = Surpluses(job, layout)
-  if job.stacking_lot() is some(main) { return scatter(job, main, edit layout, edit surpluses) }
+  if job.stacking_lot() is some(main) {
+    scatter(job, main, edit layout, edit surpluses)
+    unpin(job, main, edit layout)
+    return
+  }
 
   var rows = List.filled_by(job.room.rows, row => row), rng = random.new(0)
   for _ in 0..passes {
