@@ -225,6 +225,15 @@ test "giving up ends with advice too" {
   })
 }
 
+test "if the loosest limits get no plan either, there's no advice" {
+  with_tool(() => {
+    message = "no plan can keep the rules. Lot A holds 12 of the 17 tiles, "
+      + "which is too many to spread out. Swap some of its boxes for other lots."
+    expect run_command("--rows 15 --tiles-per-row 1 --max-run 1 A:12x1 B:4x1 C:1x1")
+      == failure(1, message)
+  })
+}
+
 test "with no main lot, there's no advice" {
   with_tool(() => {
     message = "no plan can keep the rules. Small boxes leave little slack in the shares, "

@@ -9,7 +9,8 @@ if [ "$(uname)" != Linux ]; then
   exit 0
 fi
 
-# Takes the rows, the tiles per row, the longest run and the number of boxes, and then the lots.
+# Takes the rows, the tiles per row, the longest run and the number of boxes, and then the lots and
+# any other option.
 expect_plan() {
   rows=$1 width=$2 run=$3 boxes=$4
   shift 4
@@ -25,3 +26,26 @@ expect_plan 1000 1000 2 105000 A:40000x10 B:35000x10 C:30000x10
 expect_plan 1000 1000 1 100000 A:50000x10 B:49000x10 C:1000x10
 expect_plan 1000000 1 1 105000 A:40000x10 B:35000x10 C:30000x10
 expect_plan 1 1000000 500000 100000 A:99999x10 B:1x10
+expect_plan 1000 1000 4 105000 --max-stack 4 A:84000x10 B:15000x10 C:6000x10
+expect_plan 1000000 1 1 100001 --max-stack 1000000000 A:100000x10 B:1x10
+expect_plan 1 1000000 1000000000 105000 --max-stack 2 A:84000x10 B:15000x10 C:6000x10
+
+# Takes the seconds allowed and the advice, and then the command line.
+expect_advice() {
+  seconds=$1 advice=$2
+  shift 2
+  code=0
+  timeout "$seconds" "$PROGRAM" "$@" > printed 2> errors || code=$?
+  test "$code" = 1 || { echo "$*: exit code $code: $(cat errors)"; exit 1; }
+  test ! -s printed
+  grep -q " Or try $advice\.\$" errors || { echo "$*: $(cat errors)"; exit 1; }
+}
+
+expect_advice 60 "--max-run 4 --max-stack 4" \
+  --rows 1000 --tiles-per-row 1000 --max-run 1 A:84000x10 B:15000x10 C:6000x10
+expect_advice 60 "--max-run 1000 --max-stack 1000" \
+  --rows 1000 --tiles-per-row 1000 --max-run 1 A:1x1000000000
+
+# An everyday job gets its advice within 10 seconds. The search gives up several times on this one.
+expect_advice 10 "--max-run 15 --max-stack 16" \
+  --rows 25 --tiles-per-row 25 --max-run 1 A:1x14 B:52x12 C:2x7 D:1x9
