@@ -36,40 +36,53 @@ pub fn looser_limits(job: Job) -> Limits? {
 
   // Raising both together keeps them close. One that's far looser than the other would let the
   // top-up be squeezed into a few columns or rows.
-  (given_run, given_stack) = (job.room.max_run, job.room.max_stack)
-  both = lowest_that_works(min(given_run, given_stack), max_tiles, limit => {
-    gets_plan(job, Limits { max_run: max(given_run, limit), max_stack: max(given_stack, limit) })
-  })
-
-  var max_run: Count = max(given_run, both), max_stack: Count = max(given_stack, both)
+  given = Limits { max_run: job.room.max_run, max_stack: job.room.max_stack }
+  var limits = tighten(job, given, :both, min(given.max_run, given.max_stack), max_tiles)
   loop {
-    if max_run > given_run and gets_plan(job, Limits { max_run: max_run - 1, max_stack }) {
-      max_run = lowest_that_works(given_run - 1, max_run - 1, limit => gets_plan(job, Limits {
-        max_run: limit,
-        max_stack,
-      }))
-    } else if max_stack > given_stack
-        and gets_plan(job, Limits { max_run, max_stack: max_stack - 1 }) {
-      max_stack = lowest_that_works(given_stack - 1, max_stack - 1, limit => gets_plan(job, Limits {
-        max_run,
-        max_stack: limit,
-      }))
+    invariant limits.max_run >= given.max_run and limits.max_stack >= given.max_stack
+    invariant gets_plan(job, limits)
+
+    Limits { max_run, max_stack } = limits
+    if max_run > given.max_run and gets_plan(job, limits.set(:run, max_run - 1)) {
+      limits = tighten(job, limits, :run, given.max_run - 1, max_run - 1)
+    } else if max_stack > given.max_stack and gets_plan(job, limits.set(:stack, max_stack - 1)) {
+      limits = tighten(job, limits, :stack, given.max_stack - 1, max_stack - 1)
     } else {
-      return Limits { max_run, max_stack }
+      return limits
     }
   }
 }
 
-// Looks above `too_low` for a limit that works, given that `enough` does. The answer is usually
-// small, so this doubles from below before it halves the gap.
-fn lowest_that_works(too_low: Int, enough: Count, works: fn(Count) -> Bool) -> Count {
-  var low = too_low, high = enough
-  while high - low > 1 {
-    limit = Count(min(max(2 * low, 1), (low + high) / 2))
-    if works(limit) { high = limit } else { low = limit }
+type Which = run | stack | both
+
+// Setting both only raises them.
+fn Limits.set(self, which: Which, limit: Count) -> Limits {
+  match which {
+    :run => Limits { ..self, max_run: limit }
+    :stack => Limits { ..self, max_stack: limit }
+    :both => Limits { max_run: max(@max_run, limit), max_stack: max(@max_stack, limit) }
+  }
+}
+
+// Looks above `too_low` for a low setting that gets a plan, given that `enough` does. The answer is
+// usually small, so this doubles from below before it halves the gap.
+fn tighten(job: Job, limits: Limits, which: Which, too_low: Int, enough: Count) -> Limits {
+  require 0 <= too_low <= enough
+  claim result == limits.set(which, enough) or gets_plan(job, result)
+  claim any limit: Count {
+    result == limits.set(which, limit) and (limit > too_low or limit == enough)
   }
 
-  high
+  var low = too_low, high = enough
+  while high - low > 1 {
+    invariant high == enough or gets_plan(job, limits.set(which, high))
+    invariant low >= too_low and (high > too_low or high == enough)
+
+    limit = Count(min(max(2 * low, 1), (low + high) / 2))
+    if gets_plan(job, limits.set(which, limit)) { high = limit } else { low = limit }
+  }
+
+  limits.set(which, high)
 }
 
 pub fn Limits.suggestion(self) -> Text { "Or try --max-run {@max_run} --max-stack {@max_stack}." }

@@ -37,7 +37,12 @@ pub type Job {
 // The main lot is the one with more than half of the stock. A job needn't have one.
 pub fn Job.is_main(self, id: LotId) -> Bool { 2 * @lots[id].tiles() > @stock }
 
-pub fn Job.main_lot(self) -> LotId? { @lots.find_where(lot => 2 * lot.tiles() > @stock) }
+pub fn Job.main_lot(self) -> LotId? {
+  claim (result is none) == every lot in @lots { 2 * lot.boxes * lot.tiles_per_box <= @stock }
+  claim if result is some(id) { @is_main(id) }
+
+  @lots.find_where(lot => 2 * lot.tiles() > @stock)
+}
 
 // The main lot, if it may fill the same position in adjacent rows.
 pub fn Job.stacking_lot(self) -> LotId? {
@@ -97,6 +102,11 @@ pub fn Job.new(room: Room, take lots: List<Lot>) -> Job {
 
 // The same job, with other limits on its runs and stacks.
 pub fn Job.with_limits(self, max_run: Count, max_stack: Count) -> Job {
+  claim result.lots == @lots
+    and result.room.rows == @room.rows
+    and result.room.tiles_per_row == @room.tiles_per_row
+  claim result.room.max_run == max_run and result.room.max_stack == max_stack
+
   Job { ..self, room: Room { ..@room, max_run, max_stack } }
 }
 

@@ -2,7 +2,10 @@
 part proofs/limits
 
 import ./job { Job, Lot, LotId, Room }
-import ./rules { has_no_long_run, has_no_tall_stack, is_blended, is_impossible, rows_of, tiles_of }
+import ./rules {
+  has_no_long_run, has_no_tall_stack, is_blended, is_impossible, rows_of, stack_height, stack_limit,
+  tiles_of,
+}
 
 pub data Range { least: Int, most: Int }
 
@@ -67,6 +70,8 @@ fn run_ranges(job: Job, rows: Int, two_rows_shorter: [Range]) -> List<Range>? {
     stock_is_bound(job, rows, id)
     share_is_bound(job, rows, id, near_share(job, job.lots[id], places))
     spacing_is_bound(job, rows, id, two_rows_shorter[id])
+    runs_are_bound(job, rows, id)
+    stacks_are_bound(job, rows, id)
   }
 
   all_at_most = mosts.sum()

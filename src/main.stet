@@ -45,6 +45,18 @@ claim before plan.NoPlan.message(reason, _) {
   }
 }
 
+// Every job is searched for as long as advice expects, so limits that were suggested do get a plan.
+claim before Plan.new(wanted, steps) { steps == search.usual_steps(wanted) }
+
+// The limits that are suggested are just enough for the job on the command line.
+claim before advice.Limits.suggestion(limits) {
+  any cli.read<Options>(_, _, _, _, _) returned options {
+    any Plan.new(wanted, _) failed {
+      asks_for(options, wanted) and advice.is_just_enough(wanted, limits)
+    }
+  }
+}
+
 // Plans how to blend tile dye lots across a floor, and the order in which to pull the boxes.
 //
 // Give each LOT as NAME:BOXESxTILES. A:4x10 is lot A, with 4 boxes of 10 tiles.

@@ -23,7 +23,7 @@ pub type NoPlan = impossible | gave_up
 pub fn Plan.new(job: Job, max_steps: Int) -> Plan {
   claim if succeeds { result.job == job }
   claim if fails :impossible { rules.is_impossible(job) }
-  claim rules.check never returned false  // So the panic below is never reached.
+  claim succeeds == (search.find_layout(job, max_steps) is :found(_))
 
   var layout = match search.find_layout(job, max_steps) {
     :found(found) => found
@@ -32,9 +32,16 @@ pub fn Plan.new(job: Job, max_steps: Int) -> Plan {
   }
 
   spread.across_columns(job, edit layout)
-  if not rules.check(job, layout) { panic("the floor breaks a rule") }
+  double_check(job, layout)
 
   Plan { job, sequence: pulls.sequence(job, layout), layout }
+}
+
+fn double_check(job: Job, layout: [LotId]) {
+  proved require rules.is_blended(job, layout)
+  claim rules.check never returned false  // So the panic below is never reached.
+
+  if not rules.check(job, layout) { panic("the floor breaks a rule") }
 }
 
 pub fn NoPlan.message(self, job: Job) -> Text {

@@ -121,6 +121,11 @@ fn check_stacks(job: Job, layout: [LotId]) -> Bool {
 
   var heights = List<Int>()
   for at, tile in layout {
+    invariant heights.size == at
+    invariant every done, height in heights {
+      height == stack_height(job.room, layout[..=done]) and height <= stack_limit(job, layout[done])
+    }
+
     above = at - job.room.tiles_per_row
     height = if layout.get(above) == tile { heights[above] + 1 } else { 1 }
     if height > job.max_stack_of(tile) { return false }
@@ -184,6 +189,35 @@ fn check_share(job: Job, layout: [LotId], id: LotId) -> Bool {
   prove excess(job, lot, id, rows_of(job.room, layout, first, last)).abs() == highest - lowest
 
   highest - lowest <= lot.tiles_per_box * job.stock
+}
+
+// Whatever a good floor has at one position in several consecutive rows is the main lot, and those
+// are no more rows than the setter allowed.
+pub proof fn only_the_main_lot_stacks(job: Job, layout: [LotId], last: Int, rows: Int) {
+  spec width = job.room.tiles_per_row
+
+  require is_blended(job, layout), 2 <= rows, (rows - 1) * width <= last < layout.size
+  require every up in 0..rows { layout[last - up * width] == layout[last] }
+
+  spec lot = job.lots[layout[last]]
+  claim rows <= job.room.max_stack
+  claim 2 * lot.boxes * lot.tiles_per_box > job.lots.sum(each => each.boxes * each.tiles_per_box)
+
+  stack_is_counted(job.room, layout, last, rows)
+}
+
+proof fn stack_is_counted(room: Room, layout: [LotId], last: Int, rows: Int) {
+  spec width = room.tiles_per_row
+
+  require 1 <= rows, (rows - 1) * width <= last < layout.size
+  require every up in 0..rows { layout[last - up * width] == layout[last] }
+
+  claim stack_height(room, layout[..=last])
+    >= rows - 1 + stack_height(room, layout[..=last - (rows - 1) * width])
+
+  decreases rows
+
+  if rows > 1 { stack_is_counted(room, layout, last, rows - 1) }
 }
 
 pub proof fn excess_of_run(job: Job, lot: Lot, id: Int, layout: [LotId], start: Int, end: Int) {

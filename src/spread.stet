@@ -3,11 +3,11 @@
 // The search only looks at a lot's share of the rows. Row after row, it tends to put a small lot in
 // the same few positions, which shows as a band down the room. Swapping two tiles of one row can
 // mend that, and leaves every row's counts as they were.
-part scatter, unpin
+part scatter, unpin, proofs/swaps
 
 import random { Rng }
 import ./job { Job, LotId, Room }
-import ./rules { is_blended, rows_of, tiles_of }
+import ./rules { is_blended, rows_of, stack_height, stack_limit, tiles_of }
 
 // More of either takes longer, and makes a floor hardly any more even.
 const passes = 4
@@ -93,8 +93,14 @@ fn try_swap(job: Job, edit layout: List<LotId>, row: Int, left: Int, right: Int)
   claim is_blended(job, layout)
 
   (a, b) = (row * job.room.tiles_per_row + left, row * job.room.tiles_per_row + right)
+  spec before = layout
   layout.swap(a, b)
-  if is_in_place(job, layout, a) and is_in_place(job, layout, b) { return true }
+  if is_in_place(job, layout, a) and is_in_place(job, layout, b) {
+    proof runs_stay_short(job.room, before, layout, a, b)
+    proof stacks_stay_low(job, before, layout)
+    proof shares_stay(job, before, layout, row, a, b)
+    return true
+  }
 
   layout.swap(a, b)
   false
@@ -102,6 +108,8 @@ fn try_swap(job: Job, edit layout: List<LotId>, row: Int, left: Int, right: Int)
 
 // A lot that may stack has to keep to its limits, and any other mustn't touch its own tiles.
 fn is_in_place(job: Job, layout: [LotId], at: Int) -> Bool {
+  claim if result { keeps_limits_at(job, layout, at) }
+
   if job.max_stack_of(layout[at]) == 1 { return stands_alone(job.room, layout, at) }
 
   run_through(job.room, layout, at) <= job.room.max_run
@@ -110,6 +118,9 @@ fn is_in_place(job: Job, layout: [LotId], at: Int) -> Bool {
 
 // The length of the run that a tile is in.
 fn run_through(room: Room, layout: [LotId], at: Int) -> Int {
+  require 0 <= at < layout.size
+  claim if result <= room.max_run { is_in_short_run(room, layout, at) }
+
   row_start = at - at % room.tiles_per_row
   var start = at, end = at + 1
   while start > row_start and layout[start - 1] == layout[at] { start -= 1 }
@@ -119,14 +130,23 @@ fn run_through(room: Room, layout: [LotId], at: Int) -> Int {
 
 // The height of the stack that a tile is in.
 fn stack_through(room: Room, layout: [LotId], at: Int) -> Int {
+  require 0 <= at < layout.size
+  claim result == whole_stack(room, layout, at)
+
   width = room.tiles_per_row
   var top = at, bottom = at, height = 1
   while layout.get(top - width) == layout[at] {
+    invariant 0 <= top < layout.size and layout[top] == layout[at]
+    invariant stack_height(room, layout[..=at]) == stack_height(room, layout[..=top]) + height - 1
+
     top -= width
     height += 1
   }
 
   while layout.get(bottom + width) == layout[at] {
+    invariant 0 <= bottom < layout.size and layout[bottom] == layout[at]
+    invariant whole_stack(room, layout, at) == height + stacked_below(room, layout, bottom)
+
     bottom += width
     height += 1
   }
@@ -135,6 +155,10 @@ fn stack_through(room: Room, layout: [LotId], at: Int) -> Int {
 }
 
 fn stands_alone(room: Room, layout: [LotId], at: Int) -> Bool {
+  claim if result {
+    is_in_short_run(room, layout, at) and whole_stack(room, layout, at) == 1
+  }
+
   (id, width) = (layout[at], room.tiles_per_row)
   layout.get(at - width) != id
     and layout.get(at + width) != id

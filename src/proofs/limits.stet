@@ -70,31 +70,49 @@ proof fn spacing_is_bound(job: Job, rows: Int, id: Int, two_rows_shorter: Range)
   require at_least(job, max(rows - 2, 0), id, two_rows_shorter.least)
   require at_most(job, max(rows - 2, 0), id, two_rows_shorter.most)
 
-  claim at_most(job, 1, id, width - width / (job.room.max_run + 1))
-  claim if rows >= 2 {
+  claim if rows >= 2 and stack_limit(job, id) == 1 {
     at_most(job, rows, id, two_rows_shorter.most + width)
       and at_most(job, rows, id, (rows - 1) * width - two_rows_shorter.least)
   }
 
   prove every layout: List<LotId> {
-    every row in 0..job.room.rows {
-      if is_blended(job, layout) {
-        in_run(job.room, layout, id, row, 1) <= width - width / (job.room.max_run + 1)
-      }
-    }
-  } by {
-    one_row(job.room, layout, id, row)
-  }
-
-  prove every layout: List<LotId> {
     every start in 0..=job.room.rows - rows {
-      if is_blended(job, layout) and rows >= 2 {
+      if is_blended(job, layout) and rows >= 2 and stack_limit(job, id) == 1 {
         in_run(job.room, layout, id, start, rows)
           <= min(two_rows_shorter.most + width, (rows - 1) * width - two_rows_shorter.least)
       }
     }
   } by {
     several_rows(job, layout, id, start, rows)
+  }
+}
+
+proof fn runs_are_bound(job: Job, rows: Int, id: Int) {
+  spec most = rows * (job.room.tiles_per_row - job.room.tiles_per_row / (job.room.max_run + 1))
+
+  require 0 <= rows
+
+  claim at_most(job, rows, id, most)
+
+  prove every layout: List<LotId> {
+    every start in 0..=job.room.rows - rows {
+      if is_blended(job, layout) { in_run(job.room, layout, id, start, rows) <= most }
+    }
+  } by {
+    row_by_row(job.room, layout, id, start, rows)
+  }
+}
+
+proof fn row_by_row(room: Room, layout: [LotId], id: Int, start: Int, rows: Int) {
+  require layout.size == room.rows * room.tiles_per_row, has_no_long_run(room, layout)
+  require 0 <= start, 0 <= rows, start + rows <= room.rows
+  claim in_run(room, layout, id, start, rows)
+    <= rows * (room.tiles_per_row - room.tiles_per_row / (room.max_run + 1))
+  decreases rows
+
+  if rows > 0 {
+    row_by_row(room, layout, id, start, rows - 1)
+    one_row(room, layout, id, start + rows - 1)
   }
 }
 
@@ -129,11 +147,125 @@ proof fn start_of_row(room: Room, layout: [LotId], id: Int, row: Int, size: Int)
   }
 }
 
+proof fn stacks_are_bound(job: Job, rows: Int, id: Int) {
+  spec most = job.room.tiles_per_row * (rows - rows / (stack_limit(job, id) + 1))
+
+  require 0 <= rows
+
+  claim at_most(job, rows, id, most)
+
+  prove every layout: List<LotId> {
+    every start in 0..=job.room.rows - rows {
+      if is_blended(job, layout) { in_run(job.room, layout, id, start, rows) <= most }
+    }
+  } by {
+    spec first = start * job.room.tiles_per_row
+    columns_make_run(job.room, layout, id, start, rows)
+    column_by_column(job, layout, id, first, rows, job.room.tiles_per_row)
+  }
+}
+
+// A lot's count in some rows of one column, from the place `first` down.
+spec fn in_column(room: Room, layout: [LotId], id: Int, first: Int, rows: Int) -> Int {
+  if rows <= 0 { return 0 }
+  last = layout.get(first + (rows - 1) * room.tiles_per_row)
+  in_column(room, layout, id, first, rows - 1) + Int(last is some(tile) and tile == id)
+}
+
+spec fn in_columns(
+  room: Room,
+  layout: [LotId],
+  id: Int,
+  first: Int,
+  rows: Int,
+  columns: Int,
+) -> Int {
+  if columns <= 0 { return 0 }
+  in_columns(room, layout, id, first, rows, columns - 1)
+    + in_column(room, layout, id, first + columns - 1, rows)
+}
+
+proof fn columns_make_run(room: Room, layout: [LotId], id: Int, start: Int, rows: Int) {
+  spec width = room.tiles_per_row
+
+  require layout.size == room.rows * width, 0 <= start, 0 <= rows, start + rows <= room.rows
+
+  claim in_run(room, layout, id, start, rows)
+    == in_columns(room, layout, id, start * width, rows, width)
+
+  decreases rows
+
+  last_row_of_columns(room, layout, id, start * width, rows, width)
+  if rows > 0 { columns_make_run(room, layout, id, start, rows - 1) }
+}
+
+proof fn last_row_of_columns(
+  room: Room,
+  layout: [LotId],
+  id: Int,
+  first: Int,
+  rows: Int,
+  columns: Int,
+) {
+  spec last_row = first + (rows - 1) * room.tiles_per_row
+
+  require 0 <= first, 0 <= columns, rows <= 0 or last_row + columns <= layout.size
+
+  claim in_columns(room, layout, id, first, rows, columns)
+    == if rows <= 0 {
+      0
+    } else {
+      in_columns(room, layout, id, first, rows - 1, columns)
+        + tiles_of(id, layout[last_row..last_row + columns])
+    }
+
+  decreases columns
+
+  if columns > 0 {
+    last_row_of_columns(room, layout, id, first, rows, columns - 1)
+  }
+}
+
+proof fn column_by_column(job: Job, layout: [LotId], id: Int, first: Int, rows: Int, columns: Int) {
+  require has_no_tall_stack(job, layout), 0 <= first, 0 <= rows, 0 <= columns
+  claim in_columns(job.room, layout, id, first, rows, columns)
+    <= columns * (rows - rows / (stack_limit(job, id) + 1))
+  decreases columns
+
+  if columns > 0 {
+    column_by_column(job, layout, id, first, rows, columns - 1)
+    one_column(job, layout, id, first + columns - 1, rows)
+    prove in_column(job.room, layout, id, first + columns - 1, rows)
+      <= rows - rows / (stack_limit(job, id) + 1)
+  }
+}
+
+// Each tile of another lot ends one stack. The rest of the count is the stack at the column's end.
+proof fn one_column(job: Job, layout: [LotId], id: Int, first: Int, rows: Int) {
+  spec count = in_column(job.room, layout, id, first, rows)
+  spec last = first + (rows - 1) * job.room.tiles_per_row
+
+  require has_no_tall_stack(job, layout), 0 <= first, 0 <= rows
+
+  spec at_end = if rows > 0 and layout.get(last) is some(tile) and tile == id {
+    stack_height(job.room, layout[..=last])
+  } else {
+    0
+  }
+
+  claim at_end <= stack_limit(job, id)
+  claim count <= (rows - count) * stack_limit(job, id) + at_end
+
+  decreases rows
+
+  if rows > 0 { one_column(job, layout, id, first, rows - 1) }
+}
+
 proof fn several_rows(job: Job, layout: [LotId], id: Int, start: Int, rows: Int) {
   spec room = job.room
 
   require layout.size == room.rows * room.tiles_per_row, has_no_tall_stack(job, layout)
-  require rules.stack_limit(job, id) == 1
+  require stack_limit(job, id) == 1
   require 0 <= start, 2 <= rows, start + rows <= room.rows
 
   claim in_run(room, layout, id, start, rows)
@@ -150,7 +282,7 @@ proof fn runs_a_row_apart(job: Job, layout: [LotId], id: Int, start: Int, rows: 
   spec room = job.room
 
   require layout.size == room.rows * room.tiles_per_row, has_no_tall_stack(job, layout)
-  require rules.stack_limit(job, id) == 1
+  require stack_limit(job, id) == 1
   require 0 <= start, 0 <= rows, start + rows < room.rows
 
   claim in_run(room, layout, id, start, rows) + in_run(room, layout, id, start + 1, rows)
@@ -189,10 +321,14 @@ proof fn counts_add_up(tiles: [LotId], id: Int, mosts: [Int]) {
 proof fn when_nothing_fits(job: Job, rows: Int, id: Int, least: Int, most: Int) {
   require 0 <= rows <= job.room.rows, at_least(job, rows, id, least), at_most(job, rows, id, most)
   claim if least > most { is_impossible(job) }
-  claim if rows < job.room.rows and 2 * least > rows * job.room.tiles_per_row { is_impossible(job) }
+  claim if stack_limit(job, id) == 1
+      and rows < job.room.rows
+      and 2 * least > rows * job.room.tiles_per_row {
+    is_impossible(job)
+  }
 
   prove every layout: List<LotId> {
-    if is_blended(job, layout) and rows < job.room.rows {
+    if is_blended(job, layout) and stack_limit(job, id) == 1 and rows < job.room.rows {
       2 * least <= rows * job.room.tiles_per_row
     }
   } by {
