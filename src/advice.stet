@@ -40,6 +40,8 @@ pub fn looser_limits(job: Job) -> Limits? {
   var limits = tighten(job, given, :both, min(given.max_run, given.max_stack), max_tiles)
   loop {
     invariant limits.max_run >= given.max_run and limits.max_stack >= given.max_stack
+
+    // A limit is only lowered to one that has been tried.
     invariant gets_plan(job, limits)
 
     Limits { max_run, max_stack } = limits
@@ -75,6 +77,7 @@ fn tighten(job: Job, limits: Limits, which: Which, too_low: Int, enough: Count) 
 
   var low = too_low, high = enough
   while high - low > 1 {
+    // The upper end only moves to a setting that has been tried.
     invariant high == enough or gets_plan(job, limits.set(which, high))
     invariant low >= too_low and (high > too_low or high == enough)
 

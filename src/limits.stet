@@ -79,7 +79,6 @@ fn run_ranges(job: Job, rows: Int, two_rows_shorter: [Range]) -> List<Range>? {
   var ranges = List<Range>()
   for id, most in mosts {
     invariant ranges.size == id
-    invariant every done, range in ranges { range.most == mosts[done] }
 
     left_by_others = places - (all_at_most - most)
     least = max(near_share(job, job.lots[id], places).least, left_by_others)

@@ -235,8 +235,6 @@ proof fn column_by_column(job: Job, layout: [LotId], id: Int, first: Int, rows: 
   if columns > 0 {
     column_by_column(job, layout, id, first, rows, columns - 1)
     one_column(job, layout, id, first + columns - 1, rows)
-    prove in_column(job.room, layout, id, first + columns - 1, rows)
-      <= rows - rows / (stack_limit(job, id) + 1)
   }
 }
 

@@ -87,12 +87,6 @@ proof fn shares_stay(job: Job, before: [LotId], after: [LotId], row: Int, a: Int
       }
     }
   } by {
-    prove if start <= row < end {
-      start * width <= a and b < end * width
-    } else {
-      end * width <= a or b < start * width
-    }
-
     count_stays(before, after, id, a, b, start * width, end * width)
   }
 }
