@@ -38,6 +38,6 @@ test "the quotas reach the target, and never want the main lot at a break" {
   target = each(0..=24)
   var rng = random.new(0)
   quotas = breaks.quotas(target, edit rng)
-  expect quotas.max() == target
-  for place, quota in quotas { expect quota == 0 or not breaks.is_break[place] }
+  expect quotas.filter_map(quota => quota).max() == target
+  for place, quota in quotas { expect (quota is none) == breaks.is_break[place] }
 }

@@ -131,13 +131,15 @@ pub fn likely_job(seed: Int) -> Job {
 
 // An everyday job has 6 to 30 rows of 5 to 25 tiles, and 2 to 4 lots in boxes of 4 to 15, bought 5
 // to 15% over. This one has a main lot, and both of its limits are its `main_ratio`.
-pub fn everyday_job(seed: Int) -> Job {
+pub fn everyday_job(seed: Int, is_near_half: Bool = false) -> Job {
   var rng = random.new(seed)
   loop {
     (rows, width) = (rng.between(6, 30), rng.between(5, 25))
     wanted = rows * width * rng.between(105, 115) / 100
     var weights = List.filled_by(rng.between(1, 3), _ => rng.between(100, 1000))
-    weights.push(weights.sum() * rng.between(100, if rng.chance(0.5) { 600 } else { 3000 }) / 100)
+    if is_near_half { weights[0] = 10_000 }  // The next largest lot is then nearly half too.
+    most_percent = if is_near_half { 115 } else if rng.chance(0.5) { 600 } else { 3000 }
+    weights.push(weights.sum() * rng.between(100, most_percent) / 100)
     rng.shuffle(edit weights)
     lots = weights.map(weight => {
       size = rng.between(4, 15)

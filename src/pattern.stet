@@ -8,7 +8,7 @@
 // A main lot that may stack needs more than that. It keeps to the places between its breaks, and
 // the other lots share what it leaves.
 import random
-import ./breaks { Breaks, Spacing }
+import ./breaks { Breaks, Quota, Spacing }
 import ./job { Job, LotId, Room, max_tiles }
 import ./limits { Range }
 
@@ -21,7 +21,7 @@ pub type Pattern {
   dark_lot: LotId,
   light_lot: LotId?,
   // If the main lot may stack, it's the dark lot, and these replace the checkerboard.
-  quotas: List<Int>?,
+  quotas: List<Quota?>?,
   seed: Int,
   jitter: Jitter,  // How many tiles' worth of chance goes into each choice.
 }
@@ -36,7 +36,7 @@ type Jitter = Int where 0 <= it <= 3
 
 type Color = dark | light
 
-const spacings: List<Spacing> = [:close, :close, :wide, :wide, :late]
+const spacings: List<Spacing> = [:close, :close, :wide, :wide, :late, :close, :checkered]
 
 // Each attempt gets a different pattern, and the same one on every run.
 pub fn Pattern.new(job: Job, ranges: [Range], attempt: Int) -> Pattern {
@@ -112,7 +112,12 @@ pub fn Pattern.preference(self, place: Size, id: LotId, laid: Int) -> Int {
 
   if @quotas is some(quotas) {
     if id == @dark_lot {
-      return if laid < quotas[place] { Int.max_value() } else { Int.min_value() }
+      quota = quotas[place] else return Int.min_value()
+      if laid < quota { return Int.max_value() }
+
+      // It still comes before a lot that's further ahead. Otherwise a small lot would be used up
+      // wherever the next largest can't go.
+      return (quota - laid - 1) * @room.area()
     }
   } else if @home_of(id) is some(home) {
     if @color_of(place) != home { return Int.min_value() }

@@ -41,6 +41,21 @@ test "letting the main lot stack doesn't lose a layout" {
   }
 }
 
+test "a main lot is solved beside a lot that needs nearly half of the floor" {
+  limit = each(2, 4, 30)
+  expect is_solved(job_of(28, 25, limit, [(98, 4), (1, 14), (7, 4), (87, 4)], max_stack: limit))
+  expect is_solved(job_of(30, 25, limit, [(52, 8), (86, 4), (5, 4), (3, 8)], max_stack: limit))
+  expect is_solved(job_of(27, 25, limit, [(29, 14), (66, 5), (3, 11)], max_stack: limit))
+}
+
+// Without that, it would get neither a plan nor advice.
+test "an everyday job gets a layout with the loosest limits" {
+  for seed in 0..1000 {
+    everyday = helpers.everyday_job(seed, is_near_half: seed % 4 > 0)
+    expect is_solved(helpers.with_limits(everyday, job.max_tiles, job.max_tiles))
+  }
+}
+
 test "a main lot and a top-up are solved" {
   expect is_solved(job_of(12, 14, 2, [(12, 10), (7, 10)], max_stack: 2))
   expect is_solved(job_of(30, 25, 4, [(150, 4), (15, 10)], max_stack: 4))  // No tile is spare.
