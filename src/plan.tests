@@ -157,6 +157,7 @@ test "a small lot is evened out even if its tiles can't move within their rows" 
     plan_for(job_of(26, 24, 20, [(85, 8), (1, 10), (1, 10), (2, 7)], max_stack: 20))
   )
   expect_even_across(plan_for(job_of(30, 16, 15, [(2, 11), (1, 12), (81, 6)], max_stack: 15)))
+  expect_even_across(plan_for(job_of(28, 20, 2, [(91, 4), (54, 4), (4, 4)], max_stack: 2)))
 }
 
 test "a job isn't refused for its looks" {

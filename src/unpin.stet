@@ -2,7 +2,7 @@
 // the rows' counts, so it checks the whole floor after each change. That's slow, but seldom needed.
 part of spread
 
-const unpin_effort = 40_000_000  // Roughly how many places it may look at before it stops.
+const unpin_effort = 400_000_000  // Roughly how many places it may look at before it stops.
 
 // Makes changes by chance, and keeps each that breaks no rule and leaves the floor no less even.
 fn unpin(job: Job, main: LotId, edit layout: List<LotId>) {
@@ -28,7 +28,12 @@ fn unpin(job: Job, main: LotId, edit layout: List<LotId>) {
 fn with_change(job: Job, main: LotId, layout: [LotId], edit rng: Rng) -> List<LotId> {
   width = job.room.tiles_per_row
   top_up = List.filled_by(layout.size, at => at).filter(at => layout[at] != main)
-  from = rng.choice(top_up) else panic("a floor of one lot is even")
+
+  // A lot is picked first, or one with few tiles would seldom get a turn.
+  id = rng.below(job.lots.size)
+  of_one_lot = top_up.filter(at => layout[at] == id)
+  from = rng.choice(if of_one_lot.is_empty() { top_up } else { of_one_lot })
+    else panic("a floor of one lot is even")
   var changed = copy layout
   match rng.below(5) {
     0 => changed.swap(from, from - from % width + rng.below(width))

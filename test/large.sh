@@ -47,5 +47,5 @@ expect_advice 60 "--max-run 1000 --max-stack 1000" \
   --rows 1000 --tiles-per-row 1000 --max-run 1 A:1x1000000000
 
 # An everyday job gets its advice within 10 seconds. The search gives up several times on this one.
-expect_advice 10 "--max-run 15 --max-stack 16" \
+expect_advice 10 "--max-run 15 --max-stack 15" \
   --rows 25 --tiles-per-row 25 --max-run 1 A:1x14 B:52x12 C:2x7 D:1x9
