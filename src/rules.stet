@@ -119,7 +119,7 @@ fn check_runs(room: Room, layout: [LotId]) -> Bool {
 fn check_stacks(job: Job, layout: [LotId]) -> Bool {
   claim result == has_no_tall_stack(job, layout)
 
-  var heights = List<Int>()
+  var heights = List<u32>()
   for at, tile in layout {
     invariant heights.size == at
     invariant every done, height in heights {
@@ -127,7 +127,7 @@ fn check_stacks(job: Job, layout: [LotId]) -> Bool {
     }
 
     above = at - job.room.tiles_per_row
-    height = if layout.get(above) == tile { heights[above] + 1 } else { 1 }
+    height: u32 = if layout.get(above) == tile { heights[above] + 1 } else { 1 }
     if height > job.max_stack_of(tile) { return false }
     heights.push(height)
   }

@@ -84,8 +84,8 @@ type Floor {
   job: read Job,
   ranges: [Range],
   layout: List<LotId> = [],
-  run_lengths: List<Int> = [],    // For each tile, the length of the run in its row that it ends.
-  stack_heights: List<Int> = [],  // Likewise for the stack in its column.
+  run_lengths: List<u32> = [],    // For each tile, the length of the run in its row that it ends.
+  stack_heights: List<u32> = [],  // Likewise for the stack in its column.
   laid: List<Int>,                // For each lot.
   leeways: List<List<Leeway>>,    // For each row that's been reached, and each lot.
 }
@@ -214,8 +214,8 @@ fn Floor.lay(edit self, id: LotId) {
   claim @is_up_to_date()
 
   proof next_place(@job.room, @layout.size)
-  @run_lengths.push(@run_length_with(id))
-  @stack_heights.push(@stack_height_with(id))
+  @run_lengths.push(u32(@run_length_with(id)))
+  @stack_heights.push(u32(@stack_height_with(id)))
   @layout.push(id)
   prove @layout[..@layout.size - 1] == old @layout
   @laid[id] += 1

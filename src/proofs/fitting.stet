@@ -97,7 +97,7 @@ spec fn Floor.is_up_to_date(self) -> Bool {
     and are_leeways(@job, @ranges, @layout, @leeways)
 }
 
-spec fn are_run_lengths(room: Room, tiles: [LotId], lengths: [Int]) -> Bool {
+spec fn are_run_lengths(room: Room, tiles: [LotId], lengths: [u32]) -> Bool {
   claim if result { lengths.size == tiles.size }
 
   length = lengths.last() else return tiles.is_empty()
@@ -106,7 +106,7 @@ spec fn are_run_lengths(room: Room, tiles: [LotId], lengths: [Int]) -> Bool {
     and are_run_lengths(room, tiles[..tiles.size - 1], lengths[..lengths.size - 1])
 }
 
-spec fn are_stack_heights(room: Room, tiles: [LotId], heights: [Int]) -> Bool {
+spec fn are_stack_heights(room: Room, tiles: [LotId], heights: [u32]) -> Bool {
   heights.size == tiles.size
     and every at, height in heights { height == stack_height(room, tiles[..=at]) }
 }
