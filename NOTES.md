@@ -5,7 +5,8 @@
 - **What if the limits leave no way to spread a top-up from side to side?** The ticket wants each lot
   evened out, and no job refused for its looks. With 7 tiles to a row and `--max-run 3`, a row's only
   top-up tile has to be its fourth. We print such a plan, as even as we can make it. Limits that are
-  suggested are the tightest that get a plan, so they can do this too.
+  suggested are only just enough for a plan, so they can do this too: for about 1 everyday job in
+  100, and 1 in 6 if a very large `--max-stack` was given. Should advice prefer limits that look good?
 
 ## Rules that must always hold
 
@@ -27,9 +28,10 @@
   places in those rows. "One box" is a box of that lot, even if it holds one tile, and exactly one
   box off is allowed.
 - Each lot is also evened out from one side of the room to the other, as far as swapping tiles within
-  rows can do it. The spec sets no limit there, so no job is refused for that.
-- Where the main lot may stack, a smaller lot is kept from drawing diagonal lines. No job is refused
-  for that either.
+  rows can do it. Where the main lot may stack and that isn't enough for README.md's bound, tiles also
+  move between rows, or a spare is used. No job is refused for being uneven.
+- Where the main lot may stack, a lot with at most a quarter of the tiles is kept from drawing
+  diagonal lines, as far as the limits allow. No job is refused for that either.
 - With `--max-stack 1`, or with no main lot, a job gets the plan that it got before that option.
 - Suggested limits are never below those given, and lowering either raised one by one gets no plan.
   Where several pairs would do, both limits are raised together, and then each is lowered again.
