@@ -2,11 +2,16 @@
 
 ## Open questions about the spec
 
-- **What if the limits leave no way to spread a top-up from side to side?** The ticket wants each lot
-  evened out, and no job refused for its looks. With 7 tiles to a row and `--max-run 3`, a row's only
-  top-up tile has to be its fourth. We print such a plan, as even as we can make it. Limits that are
-  suggested are only just enough for a plan, so they can do this too: for about 1 everyday job in
-  100, and 1 in 6 if a very large `--max-stack` was given. Should advice prefer limits that look good?
+- **Should the tiles that are kept still count toward a lot's share?** The ticket on `--keep` doesn't
+  change rule 5, so they do. A job is then refused if keeping would leave a lot over a box below its
+  share, which takes keeping more than one of its boxes holds. For 12 rows of 14 tiles,
+  `--keep 8 A:10x10 B:10x10 C:2x4` lays none of C, whose share is over 6 tiles, so it gets no plan.
+
+## Known faults
+
+- Suggested limits can force a band down the room, even when looser ones would avoid it. The owner
+  says that they shouldn't, and that mending it is separate work. It happens to about 1 everyday job
+  in 100, and 1 in 6 if a very large `--max-stack` was given.
 
 ## Rules that must always hold
 
@@ -17,24 +22,30 @@
    position in more consecutive rows than I allowed, and no other lot fills it in two.
 5. In any run of rows, each lot's count is within one box of its share.
 6. What I paste to my helper lists the same boxes, in the same order, as my printed plan.
-7. I'm told that my job is impossible only if no layout keeps the limits that I gave.
-8. Limits that I'm told to try give me a plan.
+7. I'm told that my job is impossible only if no layout keeps the limits that I gave, and leaves
+   the tiles that I asked to keep.
+8. Limits that I'm told to try give me a plan, with the same tiles kept.
+9. When my floor is done, I have at least as many tiles of each lot as I asked to keep, or the whole
+   lot if it's smaller.
+10. Without `--keep`, or with 0, every job gets the answer that it got before that option.
 
 ## Other rules
 
-- The main lot is the one with more than half of all the tiles bought, spares included. Exactly half
-  isn't enough.
-- A lot's share of some rows is its fraction of all the tiles bought, spares included, times the
-  places in those rows. "One box" is a box of that lot, even if it holds one tile, and exactly one
-  box off is allowed.
+- The main lot is the one with more than half of all the tiles bought, including spares and those
+  that are kept. Exactly half isn't enough.
+- A lot's share of some rows is its fraction of all the tiles bought, including spares and those
+  that are kept, times the places in those rows. "One box" is a box of that lot, even if it holds one
+  tile, and exactly one box off is allowed.
 - Each lot is also evened out from one side of the room to the other, as far as swapping tiles within
   rows can do it. Where the main lot may stack and that isn't enough for README.md's bound, tiles also
-  move between rows, or a spare is used. No job is refused for being uneven.
+  move between rows, or a spare that isn't kept is used. No job is refused for being uneven.
 - Where the main lot may stack, a lot with at most a quarter of the tiles is kept from drawing
   diagonal lines, as far as the limits allow. No job is refused for that either.
 - With `--max-stack 1`, or with no main lot, a job gets the plan that it got before that option.
 - Suggested limits are never below those given, and lowering either raised one by one gets no plan.
   Where several pairs would do, both limits are raised together, and then each is lowered again.
+- If the boxes don't cover the room, the message says so, whatever is kept.
+- A job that gets no plan, but would get one without `--keep`, is told so. Its lots aren't blamed.
 - Boxes that the floor doesn't need come last in the sequence, marked as spares.
 - A run of one lot ends with its row. It doesn't carry on into the next.
 - The same command line always gives the same plan, so a lost plan can be printed again.
