@@ -189,6 +189,11 @@ test "plans in which no lot may stack stay as they were" {
   expect checksum(helpers.small_jobs()) == 659_738_070
 }
 
+test "so do plans in which the main lot may stack" {
+  expect checksum(List.filled_by(200, seed => everyday_job(seed))) == 355_077_498
+  expect checksum(helpers.small_stacking_jobs()) == 731_573_446
+}
+
 test "with no main lot, the limit on stacks changes nothing" {
   for seed in 0..300 {
     job = likely_job(seed)
