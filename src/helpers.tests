@@ -10,6 +10,7 @@ pub fn job_of(
   max_run: Int,
   lots: [(Int, Int)],
   max_stack: Int = 1,
+  keep: Int = 0,
 ) -> Job {
   named = List.filled_by(lots.size, id => Lot {
     name: "{Char(u8(id + 65))}",
@@ -17,11 +18,16 @@ pub fn job_of(
     tiles_per_box: lots[id].1,
   })
 
-  Job(Room { rows, tiles_per_row, max_run, max_stack }, named)
+  Job(Room { rows, tiles_per_row, max_run, max_stack }, named, keep)
 }
 
 pub fn with_limits(job: Job, max_run: Int, max_stack: Int) -> Job {
-  Job(Room { ..job.room, max_run, max_stack }, job.lots)
+  Job(Room { ..job.room, max_run, max_stack }, job.lots, job.keep)
+}
+
+// The same job with some tiles kept, unless that leaves too few for the room.
+pub fn keeping(job: Job, keep: Int) -> Job? {
+  Job(job.room, job.lots, keep) catch :too_few_left(_, _, _) { return none }
 }
 
 pub fn is_over_half(job: Job, id: Int) -> Bool {
@@ -53,7 +59,8 @@ pub fn obeys_spec(job: Job, tiles: [LotId]) -> Bool {
   all_tiles = job.lots.sum(lot => lot.boxes * lot.tiles_per_box)
   for id, lot in job.lots {
     own_tiles = lot.boxes * lot.tiles_per_box
-    if tiles.count(tile => tile == id) > own_tiles { return false }
+    left = own_tiles - tiles.count(tile => tile == id)
+    if left < job.keep and left != own_tiles { return false }
     for first in 0..whole_rows {
       var count = 0, places = 0
       for row in rows[first..whole_rows] {
@@ -107,6 +114,13 @@ pub fn small_stacking_jobs() -> List<Job> {
   small_jobs()
     .filter(job => is_over_half(job, 0) or is_over_half(job, 1))
     .flat_map(job => [2, 3].map(max_stack => with_limits(job, job.room.max_run, max_stack)))
+}
+
+// The small jobs that can keep one or three tiles of each lot, and still cover the room.
+pub fn small_keeping_jobs() -> List<Job> {
+  (small_jobs() + small_stacking_jobs()).flat_map(
+    job => [1, 3].filter_map(keep => keeping(job, keep))
+  )
 }
 
 // A job such as a setter might bring: 2 to 5 lots in boxes of 2 to 20, with up to a fifth to spare.

@@ -6,6 +6,9 @@ pub const max_tiles = 1_000_000_000
 
 pub type Count = Int where 1 <= it <= max_tiles
 
+// How many tiles of each lot to keep back for repairs.
+pub type Keep = Int where 0 <= it <= max_tiles
+
 pub data Room {
   rows: Count,
   tiles_per_row: Count,
@@ -22,13 +25,17 @@ pub data Lot { name: Name, boxes: Count, tiles_per_box: Count }
 
 pub fn Lot.tiles(self) -> Int { @boxes * @tiles_per_box }
 
+// The most tiles of a lot that may be laid.
+pub fn Lot.usable(self, keep: Keep) -> Int { max(@tiles() - keep, 0) }
+
 // A lot is referred to by its index in a job's `lots`.
 pub type LotId = Size
 
 pub type Job {
   pub readonly room: Room,
   pub readonly lots: List<Lot>,
-  pub readonly stock: Count,  // The tiles in all of the boxes.
+  pub readonly keep: Keep,
+  pub readonly stock: Count,  // The tiles in all of the boxes, including those that are kept.
 }
   claim @stock == @lots.sum(lot => lot.boxes * lot.tiles_per_box)
   claim @stock >= @room.rows * @room.tiles_per_row
@@ -62,6 +69,7 @@ pub type BadJob =
   | repeated_name(Text)
   | too_many_tiles
   | too_few_tiles(needed: Int, stock: Int)
+  | too_few_left(needed: Int, left: Int, keep: Keep)
 
 pub fn BadJob.message(self) -> Text {
   limit = max_tiles.with_commas()
@@ -74,13 +82,25 @@ pub fn BadJob.message(self) -> Text {
     :too_many_tiles => "the boxes hold more than {limit} tiles"
     :too_few_tiles(needed, stock) =>
       "the room needs {needed.with_noun("tile", "tiles")}, but the boxes hold only {stock}"
+    :too_few_left(needed, left, keep) => "the room needs {needed.with_noun("tile", "tiles")}, "
+      + "but only {left} {if left == 1 { "is" } else { "are" }} left "
+      + "after keeping {keep} of each lot"
   }
 }
 
-pub fn Job.new(room: Room, take lots: List<Lot>) -> Job {
-  claim if succeeds { result.room == room and result.lots == old lots }
+pub fn Job.new(room: Room, take lots: List<Lot>, keep: Keep = 0) -> Job {
+  claim if succeeds {
+    result.room == room and result.lots == old lots and result.keep == keep
+  }
+
   claim if fails :too_few_tiles(_, _) {
     (old lots).sum(lot => lot.boxes * lot.tiles_per_box) < room.rows * room.tiles_per_row
+  }
+
+  claim if fails :too_few_left(_, _, _) {
+    (old lots).sum(lot => max(lot.boxes * lot.tiles_per_box - keep, 0))
+      < room.rows * room.tiles_per_row
+      <= (old lots).sum(lot => lot.boxes * lot.tiles_per_box)
   }
 
   var names = Set<Text>(), stock = 0
@@ -97,12 +117,19 @@ pub fn Job.new(room: Room, take lots: List<Lot>) -> Job {
   }
 
   if stock < room.area() { fail BadJob.too_few_tiles(needed: room.area(), stock: stock) }
-  Job { room, lots, stock }
+
+  left = lots.sum(lot => lot.usable(keep))
+  if left < room.area() {
+    fail BadJob.too_few_left(needed: room.area(), left: left, keep: keep)
+  }
+
+  Job { room, lots, keep, stock }
 }
 
 // The same job, with other limits on its runs and stacks.
 pub fn Job.with_limits(self, max_run: Count, max_stack: Count) -> Job {
   claim result.lots == @lots
+    and result.keep == @keep
     and result.room.rows == @room.rows
     and result.room.tiles_per_row == @room.tiles_per_row
   claim result.room.max_run == max_run and result.room.max_stack == max_stack

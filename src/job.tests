@@ -1,6 +1,6 @@
 const room = Room { rows: 4, tiles_per_row: 5, max_run: 2, max_stack: 1 }
 
-fn job_with(lots: [Str]) -> Job { Job(room, lots.map(lot => parse_lot(lot))) }
+fn job_with(lots: [Str], keep: Keep = 0) -> Job { Job(room, lots.map(lot => parse_lot(lot)), keep) }
 
 test "a lot is a name, its boxes and the tiles in each" {
   expect parse_lot("A:4x10") == Lot { name: "A", boxes: 4, tiles_per_box: 10 }
@@ -31,6 +31,18 @@ test "the boxes have to cover the room" {
   expect job_with(["A:1x10", "B:2x5"]).stock == 20
   expect job_with(["A:1x10", "B:3x3"]) fails :too_few_tiles(20, 19)
   expect job_with([]) fails :too_few_tiles(20, 0)
+}
+
+test "so do the tiles that aren't kept" {
+  expect job_with(["A:1x12", "B:2x6"], keep: 2).stock == 24
+  expect job_with(["A:1x12", "B:2x6"], keep: 3) fails :too_few_left(20, 18, 3)
+  expect job_with(["A:1x12", "B:2x6"], keep: max_tiles) fails :too_few_left(20, 0, _)
+  expect job_with(["A:1x10", "B:3x3"], keep: 2) fails :too_few_tiles(20, 19)
+}
+
+test "a lot that's kept whole takes nothing from the others" {
+  expect job_with(["A:1x25", "B:1x1"], keep: 5).keep == 5
+  expect job_with(["A:1x25", "B:1x1"], keep: 6) fails :too_few_left(20, 19, 6)
 }
 
 test "huge numbers are refused, and don't overflow" {

@@ -21,14 +21,14 @@ pub spec fn bounds_floor(job: Job, ranges: [Range]) -> Bool {
   }
 }
 
-// No range allows more of a lot than its boxes hold.
+// No range allows more of a lot than its boxes hold, less the tiles that are kept.
 pub spec fn is_within_stock(job: Job, ranges: [Range]) -> Bool {
   ranges.size == job.lots.size
-    and every id, lot in job.lots { ranges[id].most <= lot.boxes * lot.tiles_per_box }
+    and every id, lot in job.lots { ranges[id].most <= lot.usable(job.keep) }
 }
 
 // Returns each lot's range for the whole floor, or none if the counts show that there's no good
-// layout. That only happens when one lot holds over half of the stock.
+// layout. That only happens when one lot holds over half of the stock, or tiles are kept.
 //
 // Everything here has to follow from the rules, since the setter is told that the job is
 // impossible. It finds the ranges for any run of one row, then of two rows, and so on.
@@ -62,7 +62,7 @@ fn run_ranges(job: Job, rows: Int, two_rows_shorter: [Range]) -> List<Range>? {
   places = rows * job.room.tiles_per_row
   mosts = List.filled_by(job.lots.size, id => {
     lot = job.lots[id]
-    by_stock = min(lot.tiles(), near_share(job, lot, places).most)
+    by_stock = min(lot.usable(job.keep), near_share(job, lot, places).most)
     min(by_stock, most_that_fit(job, id, rows, two_rows_shorter[id]))
   })
 

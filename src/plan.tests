@@ -23,6 +23,9 @@ fn act_out(plan: Plan) {
   for id, lot in plan.job.lots {
     boxes = plan.sequence.filter(pull => pull.lot == id).map(pull => pull.box)
     expect boxes == List.filled_by(lot.boxes, at => at + 1)
+
+    spares = plan.sequence[next..].count(pull => pull.lot == id)
+    expect piles[id] + spares * lot.tiles_per_box >= min(plan.job.keep, lot.tiles())
   }
 }
 
@@ -81,6 +84,27 @@ test "any small job is planned, or has no good layout" (
 ) {
   lots = kinds.map(((boxes, size)) => (Int(boxes), Int(size)))
   job = job_of(rows, width, max_run, lots, max_stack) catch :too_few_tiles(_, _) { return }
+  if helpers.any_good_layout(job) is none {
+    expect plan_for(job) fails :impossible
+  } else {
+    act_out(plan_for(job))
+  }
+}
+
+test "any small job that keeps tiles is planned, or has no good layout" (
+  rows: Few,
+  width: Few,
+  max_run: Few,
+  max_stack: Few,
+  keep: Few,
+  kinds: Kinds,
+) {
+  lots = kinds.map(((boxes, size)) => (Int(boxes), Int(size)))
+  job = job_of(rows, width, max_run, lots, max_stack, keep) catch :too_few_tiles(_, _)
+      | :too_few_left(_, _, _) {
+    return
+  }
+
   if helpers.any_good_layout(job) is none {
     expect plan_for(job) fails :impossible
   } else {

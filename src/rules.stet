@@ -10,6 +10,14 @@ pub spec fn covers_floor(job: Job, layout: [LotId]) -> Bool {
     and every id, lot in job.lots { tiles_of(id, layout) <= lot.boxes * lot.tiles_per_box }
 }
 
+// Each lot is left with as many tiles as the setter asked to keep, or all of them if it has fewer.
+pub spec fn leaves_kept_tiles(job: Job, layout: [LotId]) -> Bool {
+  every id, lot in job.lots {
+    lot.boxes * lot.tiles_per_box - tiles_of(id, layout)
+      >= min(job.keep, lot.boxes * lot.tiles_per_box)
+  }
+}
+
 // Wherever a row has space for a run that's one too long, some tile of it is from another lot.
 pub spec fn has_no_long_run(room: Room, layout: [LotId]) -> Bool {
   every last in 0..layout.size {
@@ -70,6 +78,7 @@ pub spec fn tiles_of(id: Int, tiles: [LotId]) -> Int { tiles.count(tile => tile 
 
 pub spec fn is_blended(job: Job, layout: [LotId]) -> Bool {
   covers_floor(job, layout)
+    and leaves_kept_tiles(job, layout)
     and has_no_long_run(job.room, layout)
     and has_no_tall_stack(job, layout)
     and keeps_shares(job, layout)
@@ -90,11 +99,11 @@ pub fn check(job: Job, layout: [LotId]) -> Bool {
 }
 
 fn check_cover(job: Job, layout: [LotId]) -> Bool {
-  claim result == covers_floor(job, layout)
+  claim result == (covers_floor(job, layout) and leaves_kept_tiles(job, layout))
 
   if layout.size != job.room.area() or layout.any(tile => tile >= job.lots.size) { return false }
   for id, lot in job.lots {
-    if layout.count(tile => tile == id) > lot.tiles() { return false }
+    if layout.count(tile => tile == id) > lot.usable(job.keep) { return false }
   }
 
   true

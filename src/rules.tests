@@ -8,6 +8,21 @@ test "the floor has to be covered, from the lots at hand" {
   expect not check(job, layout_of(each("", "AB/B", "AB/BA/C", "AB/BD", "AC/CB")))
 }
 
+test "the tiles that are kept can't be laid, and nor can any of a lot that has no more" {
+  job = job_of(1, 4, 4, [(1, 5), (1, 4), (1, 2), (1, 1)], keep: 2)
+  expect check(job, layout_of(each("AAAB", "AABB")))
+  expect not check(job, layout_of(each("AAAA", "ABBB", "AABC", "AABD")))
+}
+
+test "kept tiles count toward a lot's share, and toward its being the main lot" {
+  expect not check(job_of(1, 4, 4, [(1, 6), (3, 1)], keep: 2), layout_of("AAAA"))
+  expect check(job_of(2, 1, 1, [(1, 9), (1, 4), (1, 4)], max_stack: 2, keep: 3), layout_of("A/A"))
+  expect not check(
+    job_of(2, 1, 1, [(1, 8), (1, 4), (1, 4)], max_stack: 2, keep: 3),
+    layout_of("A/A"),
+  )
+}
+
 test "a run may reach the limit, and ends with its row" {
   lots = [(1, 8), (1, 8)]
   expect check(job_of(2, 4, 2, lots), layout_of("AABB/BBAA"))

@@ -7,7 +7,7 @@ fn is_solved(job: Job) -> Bool {
 }
 
 test "a small job gets a layout just if trying them all finds one" {
-  for job in small_jobs() + helpers.small_stacking_jobs() {
+  for job in small_jobs() + helpers.small_stacking_jobs() + helpers.small_keeping_jobs() {
     if any_good_layout(job) is none {
       expect search(job) is :impossible
     } else {

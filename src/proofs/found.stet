@@ -12,7 +12,7 @@ proof fn full_floor_is_blended(job: Job, ranges: [Range], layout: [LotId]) {
     each_fits(job, ranges, layout, at)
   }
 
-  prove every id, lot in job.lots { tiles_of(id, layout) <= lot.boxes * lot.tiles_per_box } by {
+  prove every id, lot in job.lots { tiles_of(id, layout) <= lot.usable(job.keep) } by {
     stock_lasts(job, ranges, layout, id)
   }
 

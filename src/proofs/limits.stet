@@ -37,7 +37,7 @@ proof fn whole_floor_is_a_run(job: Job, ranges: [Range]) {
 
 proof fn stock_is_bound(job: Job, rows: Int, id: Int) {
   require 0 <= id < job.lots.size, 0 <= rows
-  claim at_most(job, rows, id, job.lots[id].boxes * job.lots[id].tiles_per_box)
+  claim at_most(job, rows, id, job.lots[id].usable(job.keep))
 }
 
 proof fn share_is_bound(job: Job, rows: Int, id: Int, range: Range) {
