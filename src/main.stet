@@ -3,7 +3,7 @@ import io
 import system
 import user
 import ./advice
-import ./job { Count, Job, Room }
+import ./job { Count, Job, Keep, Room }
 import ./lines
 import ./plan { Plan }
 import ./report
@@ -63,11 +63,15 @@ claim before advice.Limits.suggestion(limits) {
 //
 // A lot never fills the same position in adjacent rows. But if one holds over half of all the
 // tiles, it's the main lot, and --max-stack lets it do that.
+//
+// A cracked tile has to be replaced from its own lot. With --keep N, at least N tiles of every lot
+// are left when the floor is done. A lot with N tiles or fewer isn't laid at all.
 data Options {
   rows: Count,           // rows in the room
   tiles_per_row: Count,  // tiles in each row
   max_run: Count,        // the most consecutive tiles that one lot may fill in a row
   max_stack: Count = 1,  // the most consecutive rows in which the main lot may fill one position
+  keep: Keep = 0,        // tiles of each lot to keep back for repairs
   lots: Lots,
 }
 
@@ -80,6 +84,7 @@ spec fn asks_for(options: Options, wanted: Job) -> Bool {
     and wanted.room.tiles_per_row == options.tiles_per_row
     and wanted.room.max_run == options.max_run
     and wanted.room.max_stack == options.max_stack
+    and wanted.keep == options.keep
     and wanted.lots.size == options.lots.size
     and every id, lot in wanted.lots { job.spells_lot(options.lots[id], lot) }
 }
@@ -87,8 +92,8 @@ spec fn asks_for(options: Options, wanted: Job) -> Bool {
 fn read_job(options: Options) -> Job {
   claim if succeeds { asks_for(options, result) }
 
-  Options { rows, tiles_per_row, max_run, max_stack, lots } = options
-  Job(Room { rows, tiles_per_row, max_run, max_stack }, lots.map(lot => job.parse_lot(lot)))
+  Options { rows, tiles_per_row, max_run, max_stack, keep, lots } = options
+  Job(Room { rows, tiles_per_row, max_run, max_stack }, lots.map(lot => job.parse_lot(lot)), keep)
 }
 
 // Returns whether the clipboard took the sequence.
