@@ -27,7 +27,7 @@ test "an everyday job gets a plan, or the limits that are just enough for one" {
 }
 
 test "a small job's advice agrees with trying every layout" {
-  for job in small_jobs() {
+  for job in small_jobs() + small_jobs().filter_map(job => helpers.keeping(job, 1)) {
     if any_good_layout(job) is not none { continue }
 
     has_main_lot = helpers.is_over_half(job, 0)

@@ -137,6 +137,13 @@ pub fn Job.with_limits(self, max_run: Count, max_stack: Count) -> Job {
   Job { ..self, room: Room { ..@room, max_run, max_stack } }
 }
 
+// The same job, with no tiles kept.
+pub fn Job.keeping_none(self) -> Job {
+  claim result.lots == @lots and result.room == @room and result.keep == 0
+
+  Job { ..self, keep: 0 }
+}
+
 // The text is the lot's name, a colon, its number of boxes, an x, and the tiles in each box.
 pub spec fn spells_lot(text: [u8], lot: Lot) -> Bool {
   amounts = text.strip_prefix(lot.name.bytes + ":") else return false

@@ -343,3 +343,37 @@ test "the help explains keeping tiles back" {
     expect help.contains("--keep N") and help.contains("repairs")
   })
 }
+
+const keep_fewer =
+  "no plan can keep the rules. The job gets a plan without --keep, so try keeping fewer tiles."
+
+test "if it's the kept tiles that cost the plan, the lots aren't blamed" {
+  (job, keep) = each(
+    ("--rows 2 --tiles-per-row 2 --max-run 1 A:1x6 B:1x4 C:1x3", 3),
+    ("--rows 12 --tiles-per-row 14 --max-run 2 A:10x10 B:10x10 C:2x4", 8),  // C misses its share.
+    ("--rows 15 --tiles-per-row 17 --max-run 17 --max-stack 15 A:2x4 B:19x14", 5),
+  )
+
+  with_tool(() => {
+    expect run_command("{job} --keep {keep}") == failure(1, keep_fewer)
+    expect Exec.calls.is_empty()
+    expect run_command(job).exit_code == 0
+  })
+}
+
+test "a job that has no plan anyway is refused in the same words" {
+  job = "--rows 12 --tiles-per-row 14 --max-run 2 4471:12x10 4472:7x10"
+  with_tool(() => {
+    refused = run_command("{job} --keep 2")
+    expect refused.exit_code == 1 and refused == run_command(job)
+  })
+}
+
+test "suggested limits get a plan with the same tiles kept" {
+  job = "--rows 7 --tiles-per-row 1 --max-run 1 A:3x3 B:1x3"
+  with_tool(() => {
+    expect run_command("{job} --max-stack 2 --keep 2")
+      == failure(1, "{keep_fewer} Or try --max-run 1 --max-stack 3.")
+    expect run_command("{job} --max-stack 3 --keep 2").exit_code == 0
+  })
+}

@@ -48,16 +48,32 @@ pub fn NoPlan.message(self, job: Job) -> Text {
   proved require self is :gave_up or rules.is_impossible(job)
 
   match self {
-    :impossible => "no plan can keep the rules. {diagnosis(job)}"
-    :gave_up => "the search gave up without a plan, though there may be one. {suggestion(job)}"
+    :impossible => "no plan can keep the rules. {@hint(job)}"
+    :gave_up => "the search gave up without a plan, though there may be one. {@hint(job)}"
+  }
+}
+
+// The lots are only blamed if the job gets no plan even with no tiles kept.
+fn NoPlan.hint(self, job: Job) -> Text {
+  proved require self is :gave_up or rules.is_impossible(job)
+
+  if job.keep == 0 {
+    return if self is :impossible { diagnosis(job) } else { suggestion(job) }
+  }
+
+  unkept = job.keeping_none()
+  match search.find_layout(unkept, search.usual_steps(unkept)) {
+    :found(_) => "The job gets a plan without --keep, so try keeping fewer tiles."
+    :impossible if self is :impossible => diagnosis(unkept)
+    else => suggestion(unkept)
   }
 }
 
 const small_boxes = "Small boxes leave little slack in the shares, so try another mix of boxes."
 
-// This says what's wrong with a job, so there has to be something wrong with it.
+// This says what's wrong with a job's lots, so there has to be something wrong with them.
 fn diagnosis(job: Job) -> Text {
-  proved require rules.is_impossible(job)
+  proved require job.keep == 0, rules.is_impossible(job)
 
   holding = lot_over_half(job) else return small_boxes
   "{holding}, which is too many to spread out. Swap some of its boxes for other lots."

@@ -61,6 +61,14 @@ test "a lot isn't called too large for a job that has a plan" {
       + "tiles, so it may help to swap some of its boxes for other lots."
 }
 
+test "nor is it when the search gives up on the same job with nothing kept" {
+  job = job_of(11, 9, 5, [(8, 11), (2, 11)], max_stack: 3, keep: 5)
+  expect plan_for(job) fails :impossible
+  expect NoPlan.impossible.message(job)
+    == "no plan can keep the rules. Lot A holds 88 of the 110 tiles, "
+      + "so it may help to swap some of its boxes for other lots."
+}
+
 test "numbers at their limits don't overflow" {
   most = job.max_tiles
   lots: List<(Int, Int)> =
