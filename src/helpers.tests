@@ -144,8 +144,8 @@ pub fn likely_job(seed: Int) -> Job {
 }
 
 // An everyday job has 6 to 30 rows of 5 to 25 tiles, and 2 to 4 lots in boxes of 4 to 15, bought 5
-// to 15% over. This one has a main lot, and both of its limits are its `main_ratio`.
-pub fn everyday_job(seed: Int, is_near_half: Bool = false) -> Job {
+// to 15% over. Both of this one's limits are its `main_ratio`.
+pub fn everyday_job(seed: Int, is_near_half: Bool = false, has_main_lot: Bool = true) -> Job {
   var rng = random.new(seed)
   loop {
     (rows, width) = (rng.between(6, 30), rng.between(5, 25))
@@ -153,7 +153,8 @@ pub fn everyday_job(seed: Int, is_near_half: Bool = false) -> Job {
     var weights = List.filled_by(rng.between(1, 3), _ => rng.between(100, 1000))
     if is_near_half { weights[0] = 10_000 }  // The next largest lot is then nearly half too.
     most_percent = if is_near_half { 115 } else if rng.chance(0.5) { 600 } else { 3000 }
-    weights.push(weights.sum() * rng.between(100, most_percent) / 100)
+    percent = if has_main_lot { rng.between(100, most_percent) } else { rng.between(10, 100) }
+    weights.push(weights.sum() * percent / 100)
     rng.shuffle(edit weights)
     lots = weights.map(weight => {
       size = rng.between(4, 15)
@@ -162,7 +163,7 @@ pub fn everyday_job(seed: Int, is_near_half: Bool = false) -> Job {
 
     tiles = lots.map(((boxes, size)) => boxes * size)
     is_everyday = 105 * rows * width <= 100 * tiles.sum() <= 115 * rows * width
-    if is_everyday and tiles.any(own => 2 * own > tiles.sum()) {
+    if is_everyday and tiles.any(own => 2 * own > tiles.sum()) == has_main_lot {
       job = job_of(rows, width, 1, lots)
       return with_limits(job, main_ratio(job), main_ratio(job))
     }

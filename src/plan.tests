@@ -192,6 +192,29 @@ test "a small lot is evened out even if its tiles can't move within their rows" 
   expect_even_across(plan_for(job_of(28, 20, 2, [(91, 4), (54, 4), (4, 4)], max_stack: 2)))
 }
 
+test "keeping two of each lot rarely costs an everyday job its plan, or its looks" {
+  (is_near_half, has_main_lot) = each((false, true), (true, true), (false, false))
+  var enough = 0, planned = 0
+  for seed in 0..300 {
+    everyday = everyday_job(seed, is_near_half, has_main_lot)
+    wanted = helpers.keeping(with_limits(everyday, job.max_tiles, job.max_tiles), 2) else continue
+    enough += 1
+    plan = plan_for(wanted) catch _ { continue }
+    planned += 1
+    expect helpers.obeys_spec(wanted, plan.layout)
+    act_out(plan)
+    expect_even_across(plan)
+  }
+
+  expect enough > 250 and 100 * planned >= 95 * enough
+}
+
+test "evening out a pinned floor doesn't use the tiles that are kept" {
+  // With nothing kept, it takes 29 of the 30 tiles of B and C, though 20 would keep the rules.
+  lots = [(16, 10), (1, 15), (1, 15)]
+  act_out(plan_for(job_of(20, 7, 3, lots, max_stack: 20, keep: each(1..=5))))
+}
+
 test "a job isn't refused for its looks" {
   // Every row needs another lot in its middle, and there's no tile to spare for anywhere else.
   plan = plan_for(job_of(20, 7, 3, [(12, 10), (1, 10), (1, 10)], max_stack: 20))

@@ -30,6 +30,11 @@ expect_plan 1000 1000 4 105000 --max-stack 4 A:84000x10 B:15000x10 C:6000x10
 expect_plan 1000000 1 1 100001 --max-stack 1000000000 A:100000x10 B:1x10
 expect_plan 1 1000000 1000000000 105000 --max-stack 2 A:84000x10 B:15000x10 C:6000x10
 
+# Every tile that isn't kept has to be laid.
+expect_plan 1000 1000 2 1003 --keep 1000 A:401x1000 B:351x1000 C:251x1000
+test "$(tr -cd B < printed | wc -c)" = $((350000 + 351 + 1))  # The map, the pulls and a heading.
+expect_plan 1000 1000 8 1002 --max-stack 8 --keep 1000 A:801x1000 B:201x1000
+
 # Takes the seconds allowed and the advice, and then the command line.
 expect_advice() {
   seconds=$1 advice=$2
@@ -45,6 +50,8 @@ expect_advice 60 "--max-run 4 --max-stack 4" \
   --rows 1000 --tiles-per-row 1000 --max-run 1 A:84000x10 B:15000x10 C:6000x10
 expect_advice 60 "--max-run 1000 --max-stack 1000" \
   --rows 1000 --tiles-per-row 1000 --max-run 1 A:1x1000000000
+expect_advice 60 "--max-run 4 --max-stack 4" \
+  --rows 1000 --tiles-per-row 1000 --max-run 1 --keep 2 A:84000x10 B:15000x10 C:6000x10
 
 # An everyday job gets its advice within 10 seconds. The search gives up several times on this one.
 expect_advice 10 "--max-run 15 --max-stack 15" \
