@@ -39,6 +39,8 @@ pub type Job {
 }
   claim @stock == @lots.sum(lot => lot.boxes * lot.tiles_per_box)
   claim @stock >= @room.rows * @room.tiles_per_row
+  claim @lots.sum(lot => max(lot.boxes * lot.tiles_per_box - @keep, 0))
+    >= @room.rows * @room.tiles_per_row
   claim @lots.all_distinct(lot => lot.name)  // So a name on the map stands for just one lot.
 
 // The main lot is the one with more than half of the stock. A job needn't have one.

@@ -200,6 +200,15 @@ fn check_share(job: Job, layout: [LotId], id: LotId) -> Bool {
   highest - lowest <= lot.tiles_per_box * job.stock
 }
 
+// Whichever tile of a good floor cracks, its own lot has as many left as the setter asked to keep.
+pub proof fn any_tile_can_be_replaced(job: Job, layout: [LotId], at: Int) {
+  require is_blended(job, layout), 0 <= at < layout.size
+
+  spec lot = job.lots[layout[at]]
+  claim layout.count(tile => tile == layout[at]) + job.keep <= lot.boxes * lot.tiles_per_box
+  claim lot.boxes * lot.tiles_per_box > job.keep
+}
+
 // Whatever a good floor has at one position in several consecutive rows is the main lot, and those
 // are no more rows than the setter allowed.
 pub proof fn only_the_main_lot_stacks(job: Job, layout: [LotId], last: Int, rows: Int) {
