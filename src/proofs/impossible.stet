@@ -166,7 +166,6 @@ proof fn good_row_is_in_range(job: Job, ranges: [Range], layout: [LotId], id: In
     <= tiles_of(id, layout[..row_end])
     <= row_most(job, ranges, layout[..at], id)
 
-  prove rows_of(job.room, layout, 0, rows) == layout[..row_end]
   extremes_are_near(job, ranges, layout, id, at, rows)
 }
 
