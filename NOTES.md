@@ -2,10 +2,7 @@
 
 ## Open questions about the spec
 
-- **Should the tiles that are kept still count toward a lot's share?** The ticket on `--keep` doesn't
-  change rule 5, so they do. A job is then refused if keeping would leave a lot over a box below its
-  share, which takes keeping more than one of its boxes holds. For 12 rows of 14 tiles,
-  `--keep 8 A:10x10 B:10x10 C:2x4` lays none of C, whose share is over 6 tiles, so it gets no plan.
+None.
 
 ## Known faults
 
@@ -35,7 +32,8 @@
   that are kept. Exactly half isn't enough.
 - A lot's share of some rows is its fraction of all the tiles bought, including spares and those
   that are kept, times the places in those rows. "One box" is a box of that lot, even if it holds one
-  tile, and exactly one box off is allowed.
+  tile, and exactly one box off is allowed. So a job is refused if keeping would leave a lot over a box
+  below its share.
 - Each lot is also evened out from one side of the room to the other, as far as swapping tiles within
   rows can do it. Where the main lot may stack and that isn't enough for README.md's bound, tiles also
   move between rows, or a spare that isn't kept is used. No job is refused for being uneven.
