@@ -211,6 +211,27 @@ pub fn column_counts(job: Job, layout: [LotId], id: Int) -> List<Int> {
   List.filled_by(job.room.tiles_per_row, column => rows.count(row => row[column] == id))
 }
 
+// In any run of columns, and in any run of rows, the lot's count is off an even part of its laid
+// tiles by at most a tenth of those tiles, plus three.
+pub fn is_even_lot(job: Job, layout: [LotId], id: Int) -> Bool {
+  row_counts = layout.chunks(job.room.tiles_per_row).map(row => row.count(tile => tile == id))
+  for counts in [column_counts(job, layout, id), row_counts] {
+    laid = counts.sum()
+    for start in 0..counts.size {
+      var count = 0
+      for last in start..counts.size {
+        count += counts[last]
+
+        // These are in tenths of a tile, multiplied by the number of rows or columns.
+        off = 10 * count * counts.size - 10 * laid * (last - start + 1)
+        if off.abs() > laid * counts.size + 30 * counts.size { return false }
+      }
+    }
+  }
+
+  true
+}
+
 // A job whose small lots each come to just one or two tiles a row, so that going by shares alone
 // reaches them at the same positions in every row.
 pub fn job_in_step_with_rows(seed: Int) -> Job {
