@@ -25,6 +25,7 @@ None.
 9. When my floor is done, I have at least as many tiles of each lot as I asked to keep, or the whole
    lot if it's smaller.
 10. Without `--keep`, or with 0, every job gets the answer that it got before that option.
+11. I'm warned of every uneven lot in my plan, and of no other.
 
 ## Other rules
 
@@ -44,6 +45,7 @@ None.
   Where several pairs would do, both limits are raised together, and then each is lowered again.
 - If the boxes don't cover the room, the message says so, whatever is kept.
 - A job that gets no plan, but would get one without `--keep`, is told so. Its lots aren't blamed.
+- Warnings come after the plan is printed and before it's copied. They aren't copied.
 - Boxes that the floor doesn't need come last in the sequence, marked as spares.
 - A run of one lot ends with its row. It doesn't carry on into the next.
 - The same command line always gives the same plan, so a lost plan can be printed again.

@@ -1,5 +1,5 @@
 // Whether a lot is spread evenly enough not to show as a band. No job is refused for that.
-import ./job { LotId, Room }
+import ./job { Job, LotId, Room }
 import ./rules { rows_of, tiles_of }
 
 pub spec fn is_even(room: Room, layout: [LotId], id: Int) -> Bool {
@@ -31,7 +31,26 @@ spec fn in_column(room: Room, layout: [LotId], id: Int, column: Int, rows: Int) 
   range_list(0, rows).count(row => layout.get(row * room.tiles_per_row + column) == id)
 }
 
-pub fn check(room: Room, layout: [LotId], id: LotId) -> Bool {
+// Each of the first `lots` lots that isn't even, in the order given.
+pub spec fn uneven_among(room: Room, layout: [LotId], lots: Int) -> List<Int> {
+  range_list(0, lots).filter(id => not is_even(room, layout, id))
+}
+
+pub fn uneven_lots(job: Job, layout: [LotId]) -> List<LotId> {
+  require layout.size == job.room.area()
+  claim result == uneven_among(job.room, layout, job.lots.size)
+
+  var uneven = List<LotId>()
+  for id in 0..job.lots.size {
+    invariant uneven == uneven_among(job.room, layout, id)
+
+    if not check(job.room, layout, id) { uneven.push(id) }
+  }
+
+  uneven
+}
+
+fn check(room: Room, layout: [LotId], id: LotId) -> Bool {
   require layout.size == room.area()
   claim result == is_even(room, layout, id)
 

@@ -1,6 +1,7 @@
 import cli
 import io
 import system
+import unix { Stderr }
 import user
 import ./advice
 import ./job { Count, Job, Keep, Room }
@@ -99,6 +100,7 @@ fn read_job(options: Options) -> Job {
 // Returns whether the clipboard took the sequence.
 fn print_and_copy(planned: Plan) -> Bool {
   io.write_stdout(report.whole_plan(planned))
+  _ = Stderr.write(report.warnings(planned))  // If this fails, there's nowhere left to say so.
   user.any_copy(report.pull_sequence(planned))
 }
 
@@ -117,6 +119,14 @@ fn complain(exit_code: u8, message: Str) -> u8 {
 
 fn main() -> u8 {
   claim (result == 0) == (user.any_copy returned true)
+
+  // A plan that's printed is followed by the warnings for that same plan.
+  claim after io.write_stdout(printed) returned _ {
+    any report.warnings(planned) returned _ {
+      report.shows_plan(planned, printed)
+        and any Stderr.write(warned) returned _ { report.warns_of_bands(planned, warned) }
+    }
+  }
 
   options = cli.read<Options>("dyelot") catch e { return cli.report(e) }
   wanted = read_job(options) catch e { return complain(2, e.message()) }

@@ -177,6 +177,59 @@ test "a main lot's spare box comes last" {
   )
 }
 
+fn warning(name: Str) -> Text { "dyelot: lot {name} is uneven, and may show as a band\n" }
+
+test "a top-up that the limits force into one row is warned of" {
+  scenarios.run(main, autostart: false, () => {
+    planned = run_command("--rows 23 --tiles-per-row 13 --max-run 13 --max-stack 11 A:24x13 B:1x13")
+    expect planned.exit_code == 4 and planned.stderr == warning("B") + not_copied.stderr
+    expect planned.stdout.contains("\nRow 12  B  B  B  B  B  B  B  B  B  B   B   B   B\n")
+    expect planned.stdout.ends_with("\n25. Lot A, box 24: spare, not needed for the floor\n")
+  })
+}
+
+test "a warning changes neither the exit code nor what's copied" {
+  map = """
+    Row map (lay from row 1, each row from tile 1)
+    Tile   1  2  3  4  5  6
+    Row 1  A  A  A  A  A  A
+    Row 2  B  B  B  B  B  B
+    Row 3  A  A  A  A  A  A
+
+    """
+  pulls = """
+    Box pull sequence (use up a lot's open box before its next one)
+    1. Lot A, box 1: open at row 1, tile 1
+    2. Lot B, box 1: open at row 2, tile 1
+    3. Lot A, box 2: open at row 3, tile 1
+
+    """
+
+  with_tool(() => {
+    stderr = warning("B") + "The box pull sequence is on the clipboard.\n"
+    expect run_command("--rows 3 --tiles-per-row 6 --max-run 6 A:2x6 B:1x6")
+      == CommandResult { stdout: "{map}\n{pulls}", stderr }
+    expect Exec.stdin_of(0) == pulls
+  })
+}
+
+test "each uneven lot is warned of, in the order given" {
+  (given, names) =
+    each(("4471:2x10 4472:1x10", ["4471", "4472"]), ("4472:1x10 4471:2x10", ["4472", "4471"]))
+
+  scenarios.run(main, autostart: false, () => {
+    expect run_command("--rows 3 --tiles-per-row 10 --max-run 10 {given}").stderr
+      == warning(names[0]) + warning(names[1]) + not_copied.stderr
+  })
+}
+
+test "a plan with no main lot is warned of too" {
+  scenarios.run(main, autostart: false, () => {
+    expect run_command("--rows 87 --tiles-per-row 2 --max-run 4 A:6x8 B:6x8 C:12x8").stderr
+      == warning("A") + warning("B") + not_copied.stderr
+  })
+}
+
 test "a job with too much of one lot is explained, and exits with 1" {
   with_tool(() => {
     message = "no plan can keep the rules. Lot B holds 18 of the 24 tiles, "

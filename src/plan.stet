@@ -1,4 +1,5 @@
 // A finished plan. Only one that keeps every rule can be made.
+import ./evenness
 import ./job { Job, LotId }
 import ./pulls { Pull }
 import ./rules
@@ -9,6 +10,7 @@ pub type Plan {
   pub readonly job: Job,
   pub readonly layout: List<LotId>,
   pub readonly sequence: List<Pull>,
+  pub readonly uneven_lots: List<LotId>,
 }
   claim rules.is_blended(@job, @layout)
   claim pulls.pulls_each_box_once(@job, @sequence)
@@ -16,6 +18,7 @@ pub type Plan {
   claim pulls.opens_boxes_when_needed(@job, @layout, @sequence)
   claim pulls.numbers_boxes_in_order(@sequence)
   claim pulls.is_in_laying_order(@sequence)
+  claim @uneven_lots == evenness.uneven_among(@job.room, @layout, @job.lots.size)
 
 pub type NoPlan = impossible | gave_up
 
@@ -34,7 +37,8 @@ pub fn Plan.new(job: Job, max_steps: Int) -> Plan {
   spread.across_columns(job, edit layout)
   double_check(job, layout)
 
-  Plan { job, sequence: pulls.sequence(job, layout), layout }
+  uneven_lots = evenness.uneven_lots(job, layout)
+  Plan { job, sequence: pulls.sequence(job, layout), uneven_lots, layout }
 }
 
 fn double_check(job: Job, layout: [LotId]) {

@@ -1,6 +1,7 @@
 // A plan in words, for the setter and the helper.
 import unicode
-import ./job { Room }
+import ./evenness
+import ./job { LotId, Room }
 import ./lines { add_line, add_word, is_whole_lines, lines_of }
 import ./plan { Plan }
 import ./pulls { Pull }
@@ -70,6 +71,20 @@ spec fn tells_pull(plan: Plan, number: Int, pull: Pull, line: [u8]) -> Bool {
 // Where a tile is in a layout. The setter counts rows and tiles from 1.
 spec fn place_of(room: Room, row: Int, tile: Int) -> Int {
   (row - 1) * room.tiles_per_row + tile - 1
+}
+
+// There's a line for each lot that's uneven on the plan's floor, in the order given, and no other.
+pub spec fn warns_of_bands(plan: Plan, text: [u8]) -> Bool {
+  uneven = evenness.uneven_among(plan.job.room, plan.layout, plan.job.lots.size)
+  lines = lines_of(text)
+  is_whole_lines(text)
+    and lines.size == uneven.size
+    and every at, id in uneven { warns_of(plan, id, lines[at]) }
+}
+
+spec fn warns_of(plan: Plan, id: Int, line: [u8]) -> Bool {
+  lot = plan.job.lots.get(id) else return false
+  line == "dyelot: lot ".bytes + lot.name + " is uneven, and may show as a band"
 }
 
 // What the setter reads.
@@ -176,4 +191,23 @@ fn pull_line(plan: Plan, number: Int, pull: Pull) -> Text {
   width = plan.job.room.tiles_per_row
   (row, tile) = (pull.place / width + 1, pull.place % width + 1)
   "{box}: open at row {row}, tile {tile}"
+}
+
+pub fn warnings(plan: Plan) -> Text {
+  claim warns_of_bands(plan, result)
+
+  var text = ""
+  for at, id in plan.uneven_lots {
+    invariant is_whole_lines(text) and lines_of(text).size == at
+
+    add_line(edit text, warning_line(plan, id))
+  }
+
+  text
+}
+
+fn warning_line(plan: Plan, id: LotId) -> Text {
+  claim warns_of(plan, id, result) and not result.has('\n')
+
+  "dyelot: lot {plan.job.lots[id].name} is uneven, and may show as a band"
 }
