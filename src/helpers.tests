@@ -232,6 +232,10 @@ pub fn is_even_lot(job: Job, layout: [LotId], id: Int) -> Bool {
   true
 }
 
+pub fn is_even_floor(job: Job, layout: [LotId]) -> Bool {
+  List.filled_by(job.lots.size, id => id).all(id => is_even_lot(job, layout, id))
+}
+
 // A job whose small lots each come to just one or two tiles a row, so that going by shares alone
 // reaches them at the same positions in every row.
 pub fn job_in_step_with_rows(seed: Int) -> Job {

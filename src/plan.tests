@@ -192,6 +192,20 @@ test "a small lot is evened out even if its tiles can't move within their rows" 
   expect_even_across(plan_for(job_of(28, 20, 2, [(91, 4), (54, 4), (4, 4)], max_stack: 2)))
 }
 
+fn is_even(plan: Plan) -> Bool { helpers.is_even_floor(plan.job, plan.layout) }
+
+test "a small lot isn't laid in a few rows" {
+  wanted = each(
+    job_of(25, 13, 22, [(22, 15), (1, 15)], max_stack: 22, keep: 2),
+    job_of(22, 23, 4, [(26, 11), (23, 11), (1, 11)], max_stack: 4),
+    job_of(19, 8, 16, [(16, 10), (1, 10)], max_stack: 16, keep: 2),
+    job_of(27, 23, 2, [(45, 6), (12, 4), (29, 13), (1, 8)], max_stack: 2),
+    job_of(122, 33, 4, [(141, 15), (164, 15), (1, 15)], max_stack: 4),
+  )
+
+  expect is_even(plan_for(wanted))
+}
+
 test "keeping two of each lot rarely costs an everyday job its plan, or its looks" {
   (is_near_half, has_main_lot) = each((false, true), (true, true), (false, false))
   var enough = 0, planned = 0
