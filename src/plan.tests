@@ -206,6 +206,34 @@ test "a small lot isn't laid in a few rows" {
   expect is_even(plan_for(wanted))
 }
 
+// Plans the jobs that it can, and returns how many that is, and how many of those plans are even.
+fn count_even(jobs: [Job]) -> (Int, Int) {
+  var planned = 0, even = 0
+  for wanted in jobs {
+    plan = plan_for(wanted) catch _ { continue }
+    expect helpers.obeys_spec(wanted, plan.layout)
+    expect plan.uneven_lots.is_empty() == is_even(plan)
+    planned += 1
+    if is_even(plan) { even += 1 }
+  }
+
+  (planned, even)
+}
+
+test "99 in 100 everyday plans with a main lot are even, at the ratio or looser" {
+  set_time_limit(120s)
+  (is_near_half, keep, times_ratio) = (each(false, true), each(0, 2), each(1, 2, 1_000_000))
+  var jobs = List<Job>()
+  for seed in 0..200 {
+    everyday = everyday_job(seed, is_near_half)
+    limit = times_ratio * helpers.main_ratio(everyday)
+    jobs.push(helpers.keeping(with_limits(everyday, limit, limit), keep) else continue)
+  }
+
+  (planned, even) = count_even(jobs)
+  expect planned > 150 and 100 * even >= 99 * planned
+}
+
 test "keeping two of each lot rarely costs an everyday job its plan, or its looks" {
   (is_near_half, has_main_lot) = each((false, true), (true, true), (false, false))
   var enough = 0, planned = 0
