@@ -206,6 +206,15 @@ test "a small lot isn't laid in a few rows" {
   expect is_even(plan_for(wanted))
 }
 
+test "a small lot doesn't form a band down one wall" {
+  wanted = each(
+    job_of(52, 43, 2, [(354, 4), (270, 4), (3, 13)], max_stack: 2),
+    job_of(128, 101, 2, [(640, 11), (13, 11), (536, 11)], max_stack: 2),
+  )
+
+  expect is_even(plan_for(wanted))
+}
+
 // Plans the jobs that it can, and returns how many that is, and how many of those plans are even.
 fn count_even(jobs: [Job]) -> (Int, Int) {
   var planned = 0, even = 0
