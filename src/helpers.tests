@@ -170,6 +170,30 @@ pub fn everyday_job(seed: Int, is_near_half: Bool = false, has_main_lot: Bool = 
   }
 }
 
+// 30 to 150 rows of 20 to 120 tiles, with a main lot just over half, another nearly as large, and
+// one or two small ones. It's bought like an everyday job, and both limits are its `main_ratio`.
+pub fn mid_sized_job(seed: Int) -> Job {
+  var rng = random.new(seed)
+  loop {
+    (rows, width) = (rng.between(30, 150), rng.between(20, 120))
+    wanted = rows * width * rng.between(105, 115) / 100
+    main = rng.between(501, 570)
+    small = List.filled_by(rng.between(1, 2), _ => rng.between(1, 20))
+    var thousandths = [main, 1000 - main - small.sum()] + small
+    rng.shuffle(edit thousandths)
+    lots = thousandths.map(own => {
+      size = rng.between(4, 15)
+      (max(wanted * own / 1000 / size, 1), size)
+    })
+
+    tiles = lots.map(((boxes, size)) => boxes * size)
+    if 105 * rows * width <= 100 * tiles.sum() and tiles.any(own => 2 * own > tiles.sum()) {
+      job = job_of(rows, width, 1, lots)
+      return with_limits(job, main_ratio(job), main_ratio(job))
+    }
+  }
+}
+
 // The largest lot's tiles divided by all the others', rounded up.
 pub fn main_ratio(job: Job) -> Int {
   tiles = job.lots.map(lot => lot.boxes * lot.tiles_per_box)

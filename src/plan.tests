@@ -243,6 +243,12 @@ test "99 in 100 everyday plans with a main lot are even, at the ratio or looser"
   expect planned > 150 and 100 * even >= 99 * planned
 }
 
+test "95 in 100 mid-sized plans with two large lots are even, at the ratio" {
+  set_time_limit(300s)
+  (planned, even) = count_even(List.filled_by(60, seed => helpers.mid_sized_job(seed)))
+  expect planned > 30 and 100 * even >= 95 * planned
+}
+
 test "keeping two of each lot rarely costs an everyday job its plan, or its looks" {
   (is_near_half, has_main_lot) = each((false, true), (true, true), (false, false))
   var enough = 0, planned = 0
