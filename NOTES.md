@@ -24,7 +24,7 @@ None.
 8. Limits that I'm told to try give me a plan, with the same tiles kept.
 9. When my floor is done, I have at least as many tiles of each lot as I asked to keep, or the whole
    lot if it's smaller.
-10. Without `--keep`, or with 0, every job gets the answer that it got before that option.
+10. With no main lot, or with `--max-stack 1`, I get the plan that earlier versions gave me.
 11. I'm warned of every uneven lot in my plan, and of no other.
 
 ## Other rules
@@ -36,11 +36,10 @@ None.
   tile, and exactly one box off is allowed. So a job is refused if keeping would leave a lot over a box
   below its share.
 - Each lot is also evened out from one side of the room to the other, as far as swapping tiles within
-  rows can do it. Where the main lot may stack and that isn't enough for README.md's bound, tiles also
-  move between rows, or a spare that isn't kept is used. No job is refused for being uneven.
+  rows can do it. Where the main lot may stack and that leaves a lot uneven, tiles also move between
+  rows, and spares that aren't kept may be laid in place of other tiles.
 - Where the main lot may stack, a lot with at most a quarter of the tiles is kept from drawing
   diagonal lines, as far as the limits allow. No job is refused for that either.
-- With `--max-stack 1`, or with no main lot, a job gets the plan that it got before that option.
 - Suggested limits are never below those given, and lowering either raised one by one gets no plan.
   Where several pairs would do, both limits are raised together, and then each is lowered again.
 - If the boxes don't cover the room, the message says so, whatever is kept.

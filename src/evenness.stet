@@ -89,6 +89,12 @@ fn count_in_column(room: Room, layout: [LotId], id: LotId, column: Int) -> Int {
   count
 }
 
+pub fn Tally.add(edit self, row: Int, column: Int, tiles: Int) {
+  @laid += tiles
+  @by_row[row] += tiles
+  @by_column[column] += tiles
+}
+
 // By how many tiles the lot's worst run of rows and its worst run of columns miss being even. To
 // keep that whole, it's multiplied by the area.
 pub fn Tally.unevenness(self) -> Int {

@@ -302,7 +302,7 @@ test "plans in which no lot may stack stay as they were" {
 }
 
 test "so do plans in which the main lot may stack" {
-  expect checksum(List.filled_by(200, seed => everyday_job(seed))) == 355_077_498
+  expect checksum(List.filled_by(200, seed => everyday_job(seed))) == 607_656_446
   expect checksum(helpers.small_stacking_jobs()) == 731_573_446
 }
 

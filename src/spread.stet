@@ -6,6 +6,7 @@
 part scatter, unpin, proofs/swaps
 
 import random { Rng }
+import ./evenness { Tally }
 import ./job { Job, LotId, Room }
 import ./rules { is_blended, rows_of, stack_height, stack_limit, tiles_of }
 
@@ -20,7 +21,7 @@ pub fn across_columns(job: Job, edit layout: List<LotId>) {
   var surpluses = Surpluses(job, layout)
   if job.stacking_lot() is some(main) {
     scatter(job, main, edit layout, edit surpluses)
-    unpin(job, main, edit layout)
+    unpin(job, edit layout)
     return
   }
 

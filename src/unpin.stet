@@ -1,67 +1,178 @@
-// Evens out a floor whose limits pin a top-up's tiles, so that no swap within a row can. It changes
-// the rows' counts, so it checks the whole floor after each change. That's slow, but seldom needed.
+// Evens out a floor that swaps within rows have left uneven. Those can't spread a lot down the
+// room, or move a tile that the limits pin to its column.
 part of spread
 
-const unpin_effort = 400_000_000  // Roughly how many places it may look at before it stops.
+const unpin_effort = 400_000_000  // Roughly how many counts it may look at before it stops.
+const max_mends = 12  // A change that takes more than this seldom ends up keeping the rules.
 
 // Makes changes by chance, and keeps each that breaks no rule and leaves the floor no less even.
-fn unpin(job: Job, main: LotId, edit layout: List<LotId>) {
+fn unpin(job: Job, edit layout: List<LotId>) {
   proved require is_blended(job, layout)
   claim is_blended(job, layout)
 
-  var rng = random.new(0), best = unevenness(job, layout)
-  for _ in 0..unpin_effort / ((layout.size + 100) * job.lots.size) {
-    if best == 0 { return }
+  if evenness.uneven_lots(job, layout).is_empty() { return }
 
-    changed = with_change(job, main, layout, edit rng)
-    if not rules.check(job, changed) { continue }
+  draft = evened_out(job, layout)
+  if rules.check(job, draft) { layout = draft }
+}
 
-    after = unevenness(job, changed)
-    if after <= best {
-      best = after
-      layout = changed
+// This only looks at what each change touches, so it's quick. It's tested, but not proved, to keep
+// the rules.
+fn evened_out(job: Job, layout: [LotId]) -> List<LotId> {
+  var draft = Draft(job, layout), rng = random.new(0)
+  var best = draft.unevenness()
+  for _ in 0..tries(job) {
+    if best.sum() == 0 { break }
+
+    id = rng.weighted(best.map(each => F64(each))) else panic("a lot is uneven")
+    draft.change(id, edit rng)
+    if draft.mend(edit rng) and draft.keeps_counts() and not draft.draws_line() {
+      after = draft.unevenness()
+      if after.sum() <= best.sum() {
+        best = after
+        draft.keep()
+        continue
+      }
     }
+
+    draft.undo()
+  }
+
+  draft.layout
+}
+
+// Some floors can't be made even, and advice may try dozens of those, so it has to give up soon.
+fn tries(job: Job) -> Int {
+  counts = (job.room.rows + job.room.tiles_per_row) * job.lots.size
+  min(10_000 + 20 * job.room.area(), unpin_effort / counts)
+}
+
+// A floor with a change that can still be undone.
+type Draft {
+  job: read Job,
+  layout: List<LotId>,
+  tallies: List<Tally>,              // For each lot.
+  changed: List<(Int, LotId)> = [],  // Each place that the change has touched, and what it held.
+}
+
+fn Draft.new(job: Job, layout: [LotId]) -> Draft {
+  Draft { job, layout, tallies: List.filled_by(job.lots.size, id => Tally(job.room, layout, id)) }
+}
+
+// For each lot.
+fn Draft.unevenness(self) -> List<Int> { @tallies.map(tally => tally.unevenness()) }
+
+// Moves a tile of this lot, or lays another lot in its place.
+fn Draft.change(edit self, id: LotId, edit rng: Rng) {
+  at = @any_tile(id, edit rng)
+  if rng.chance(0.5) {
+    @swap(at, rng.below(@layout.size))
+  } else {
+    @put(at, rng.below(@job.lots.size))
   }
 }
 
-// Moves a tile of a smaller lot, changes its lot, or lays one more like it.
-fn with_change(job: Job, main: LotId, layout: [LotId], edit rng: Rng) -> List<LotId> {
-  width = job.room.tiles_per_row
-  top_up = List.filled_by(layout.size, at => at).filter(at => layout[at] != main)
-
-  // A lot is picked first, or one with few tiles would seldom get a turn.
-  id = rng.below(job.lots.size)
-  of_one_lot = top_up.filter(at => layout[at] == id)
-  from = rng.choice(if of_one_lot.is_empty() { top_up } else { of_one_lot })
-    else panic("a floor of one lot is even")
-  var changed = copy layout
-  match rng.below(5) {
-    0 => changed.swap(from, from - from % width + rng.below(width))
-    1 => changed.swap(from, top_up[rng.below(top_up.size)])
-    2 => changed.swap(from, rng.below(layout.size))
-    3 => changed[from] = rng.below(job.lots.size)
-    else => changed[rng.below(layout.size)] = layout[from]
+// The place of one of a lot's tiles, picked by chance.
+fn Draft.any_tile(self, id: LotId, edit rng: Rng) -> Int {
+  tally = @tallies[id]
+  var row = 0, to_pass = rng.below(tally.laid)
+  while to_pass >= tally.by_row[row] {
+    to_pass -= tally.by_row[row]
+    row += 1
   }
 
-  changed
+  var at = row * @job.room.tiles_per_row
+  while to_pass > 0 or @layout[at] != id {
+    if @layout[at] == id { to_pass -= 1 }
+    at += 1
+  }
+
+  at
 }
 
-// How far the lots are from being even enough, added up. A lot is even enough if its count in any
-// run of columns is off an even part of its tiles by less than a tenth of those tiles, plus three.
-fn unevenness(job: Job, layout: [LotId]) -> Int {
-  surpluses = Surpluses(job, layout)
-  var total = 0
-  for id in 0..job.lots.size {
-    var lowest = 0, highest = 0
-    for surplus in surpluses.by_column {
-      lowest = min(lowest, surplus[id])
-      highest = max(highest, surplus[id])
-    }
+fn Draft.swap(edit self, a: Int, b: Int) {
+  (first, second) = (@layout[a], @layout[b])
+  @put(a, second)
+  @put(b, first)
+}
 
-    // Like a surplus, this is multiplied by the width.
-    allowed = ((layout.count(tile => tile == id) + 30) * surpluses.width - 1) / 10
-    total += max(highest - lowest - allowed, 0)
+fn Draft.put(edit self, at: Int, id: LotId) {
+  @changed.push((at, @layout[at]))
+  @set(at, id)
+}
+
+fn Draft.set(edit self, at: Int, id: LotId) {
+  width = @job.room.tiles_per_row
+  @tallies[@layout[at]].add(at / width, at % width, -1)
+  @tallies[id].add(at / width, at % width, 1)
+  @layout[at] = id
+}
+
+fn Draft.keep(edit self) { @changed.clear() }
+
+fn Draft.undo(edit self) {
+  while @changed.pop() is some((at, id)) { @set(at, id) }
+}
+
+// A pinned tile can only go if its neighbors change too. So wherever the change has made a run or a
+// stack too long, this changes a tile of that as well. Returns whether it has mended them all.
+fn Draft.mend(edit self, edit rng: Rng) -> Bool {
+  for _ in 0..max_mends {
+    at = @place_to_mend(edit rng) else return true
+    id = (@layout[at] + rng.between(1, @job.lots.size - 1)) % @job.lots.size
+    laid = @tallies[id].laid
+    if laid < @job.lots[id].usable(@job.keep) {
+      @put(at, id)
+    } else if laid > 0 {
+      @swap(at, @any_tile(id, edit rng))
+    }
   }
 
-  total
+  false
+}
+
+// Some place in a run or a stack that the change has made too long, if there is one.
+fn Draft.place_to_mend(self, edit rng: Rng) -> Int? {
+  room = @job.room
+  for (at, _) in @changed {
+    (row, column) = (at / room.tiles_per_row, at % room.tiles_per_row)
+    left = @alike_beside(at, -1, column)
+    right = @alike_beside(at, 1, room.tiles_per_row - 1 - column)
+    if left + right >= room.max_run { return at + rng.between(-left, right) }
+
+    above = @alike_beside(at, -room.tiles_per_row, row)
+    below = @alike_beside(at, room.tiles_per_row, room.rows - 1 - row)
+    if above + below >= @job.max_stack_of(@layout[at]) {
+      return at + rng.between(-above, below) * room.tiles_per_row
+    }
+  }
+
+  none
+}
+
+// How many tiles of its own lot follow a tile in one direction, of the `most` before the wall.
+fn Draft.alike_beside(self, at: Int, step: Int, most: Int) -> Int {
+  var alike = 0
+  while alike < most and @layout[at + (alike + 1) * step] == @layout[at] { alike += 1 }
+  alike
+}
+
+// Whether each lot keeps its share of the rows, and has the tiles that it's asked for.
+fn Draft.keeps_counts(self) -> Bool {
+  room = @job.room
+  for id, lot in @job.lots {
+    off_share =
+      evenness.worst_run(@tallies[id].by_row, @job.stock, room.tiles_per_row * lot.tiles())
+    if @tallies[id].laid > lot.usable(@job.keep) or off_share > lot.tiles_per_box * @job.stock {
+      return false
+    }
+  }
+
+  true
+}
+
+// Whether the change would put back a diagonal line, after those were broken up.
+fn Draft.draws_line(self) -> Bool {
+  width = @job.room.tiles_per_row
+  @changed.any(((at, _)) => lining_up(@job, @layout, at / width, at % width, @layout[at]) > 0)
 }
