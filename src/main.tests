@@ -278,6 +278,18 @@ test "giving up ends with advice too" {
   })
 }
 
+test "a job that gets a plan at its ratio isn't refused with looser limits" {
+  job = "--rows 55 --tiles-per-row 25 A:1x4 B:194x4 C:1x4 D:189x4"
+  with_tool(() => {
+    expect run_command("{job} --max-run 2 --max-stack 2").exit_code == 0
+    expect run_command("{job} --max-run 1000000000 --max-stack 1000000000").exit_code == 0
+
+    refused = run_command("{job} --max-run 2")
+    expect refused.exit_code == 1 and refused.stdout == ""
+    expect refused.stderr.ends_with(" Or try --max-run 2 --max-stack 2.\n")
+  })
+}
+
 test "if the loosest limits get no plan either, there's no advice" {
   with_tool(() => {
     message = "no plan can keep the rules. Lot A holds 12 of the 17 tiles, "

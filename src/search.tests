@@ -48,6 +48,12 @@ test "a main lot is solved beside a lot that needs nearly half of the floor" {
   expect is_solved(job_of(27, 25, limit, [(29, 14), (66, 5), (3, 11)], max_stack: limit))
 }
 
+test "looser limits don't lose a layout that's found at the ratio" {
+  (max_run, max_stack) = each((2, 2), (2, 9), (4, 4), (10, 10), (job.max_tiles, job.max_tiles))
+  expect is_solved(job_of(39, 28, max_run, [(1, 10), (162, 4), (129, 4), (1, 8)], max_stack))
+  expect is_solved(job_of(25, 25, max_run, [(4, 4), (75, 4), (3, 4), (90, 4)], max_stack, keep: 3))
+}
+
 // Without that, it would get neither a plan nor advice.
 test "an everyday job gets a layout with the loosest limits" {
   for seed in 0..1000 {
