@@ -26,6 +26,7 @@ None.
    lot if it's smaller.
 10. With no main lot, or with `--max-stack 1`, I get the plan that earlier versions gave me.
 11. I'm warned of every uneven lot in my plan, and of no other.
+12. If I get a plan with both limits at my ratio, I get one with any looser limits.
 
 ## Other rules
 

@@ -2,7 +2,7 @@
 //
 // The search can give up, so limits that are looser than some that work aren't sure to work too.
 // So this never reasons from one answer to another. What it says of some limits, it has tried.
-import ./job { Count, Job, max_tiles }
+import ./job { Count, Job, has_ratio, max_tiles }
 import ./search
 
 pub data Limits { max_run: Count, max_stack: Count }
@@ -13,6 +13,12 @@ pub const loosest = Limits { max_run: max_tiles, max_stack: max_tiles }
 pub fn gets_plan(job: Job, limits: Limits) -> Bool {
   changed = job.with_limits(limits.max_run, limits.max_stack)
   search.find_layout(changed, search.usual_steps(changed)) is :found(_)
+}
+
+// A job that gets a plan with both limits at its ratio gets one with any looser limits.
+pub proof fn loosening_keeps_a_plan(job: Job, ratio: Count, looser: Limits) {
+  require has_ratio(job, ratio), looser.max_run >= ratio, looser.max_stack >= ratio
+  claim if gets_plan(job, Limits { max_run: ratio, max_stack: ratio }) { gets_plan(job, looser) }
 }
 
 // The limits get a plan, and neither is below the job's own. Lowering a raised one by one gets

@@ -58,6 +58,15 @@ pub fn Job.stacking_lot(self) -> LotId? {
   if @room.max_stack > 1 { @main_lot() } else { none }
 }
 
+// A job's ratio is its main lot's tiles divided by all the others', rounded up.
+pub spec fn has_ratio(job: Job, ratio: Int) -> Bool {
+  any lot in job.lots {
+    others = job.stock - lot.boxes * lot.tiles_per_box
+    lot.boxes * lot.tiles_per_box > others
+      and (ratio - 1) * others < lot.boxes * lot.tiles_per_box <= ratio * others
+  }
+}
+
 // The most consecutive rows in which a lot may fill one position.
 pub fn Job.max_stack_of(self, id: LotId) -> Count {
   if @is_main(id) { @room.max_stack } else { 1 }
