@@ -18,7 +18,16 @@ pub fn gets_plan(job: Job, limits: Limits) -> Bool {
 // A job that gets a plan with both limits at its ratio gets one with any looser limits.
 pub proof fn loosening_keeps_a_plan(job: Job, ratio: Count, looser: Limits) {
   require has_ratio(job, ratio), looser.max_run >= ratio, looser.max_stack >= ratio
-  claim if gets_plan(job, Limits { max_run: ratio, max_stack: ratio }) { gets_plan(job, looser) }
+  claim if gets_plan(job, Limits { max_run: ratio, max_stack: ratio }) returns at_ratio {
+    if gets_plan(job, looser) returns when_looser { when_looser or not at_ratio }
+  }
+
+  spec tight = job.with_limits(ratio, ratio)
+  spec loose = job.with_limits(looser.max_run, looser.max_stack)
+  prove has_ratio(tight, ratio) and has_ratio(loose, ratio)
+  prove tight.ratio() == ratio and loose.ratio() == ratio
+  prove loose.with_limits(ratio, ratio) == tight
+  prove search.usual_steps(tight) == search.usual_steps(loose)
 }
 
 // The limits get a plan, and neither is below the job's own. Lowering a raised one by one gets

@@ -67,6 +67,15 @@ pub spec fn has_ratio(job: Job, ratio: Int) -> Bool {
   }
 }
 
+// There's none without a main lot, or without another lot.
+pub fn Job.ratio(self) -> Count? {
+  claim every ratio: Int { (result == ratio) == has_ratio(self, ratio) }
+
+  tiles = @lots[try @main_lot()].tiles()
+  if tiles == @stock { return none }
+  tiles.ceil_div(@stock - tiles)
+}
+
 // The most consecutive rows in which a lot may fill one position.
 pub fn Job.max_stack_of(self, id: LotId) -> Count {
   if @is_main(id) { @room.max_stack } else { 1 }
@@ -144,6 +153,7 @@ pub fn Job.with_limits(self, max_run: Count, max_stack: Count) -> Job {
     and result.room.rows == @room.rows
     and result.room.tiles_per_row == @room.tiles_per_row
   claim result.room.max_run == max_run and result.room.max_stack == max_stack
+  claim result.stock == @stock
 
   Job { ..self, room: Room { ..@room, max_run, max_stack } }
 }

@@ -209,6 +209,15 @@ pub proof fn any_tile_can_be_replaced(job: Job, layout: [LotId], at: Int) {
   claim lot.boxes * lot.tiles_per_box > job.keep
 }
 
+// A good floor is still good if the limits are loosened.
+pub proof fn keeps_looser_limits(tight: Job, loose: Job, layout: [LotId]) {
+  require tight.lots == loose.lots, tight.keep == loose.keep
+  require tight.room.rows == loose.room.rows, tight.room.tiles_per_row == loose.room.tiles_per_row
+  require tight.room.max_run <= loose.room.max_run, tight.room.max_stack <= loose.room.max_stack
+  require is_blended(tight, layout)
+  claim is_blended(loose, layout)
+}
+
 // Whatever a good floor has at one position in several consecutive rows is the main lot, and those
 // are no more rows than the setter allowed.
 pub proof fn only_the_main_lot_stacks(job: Job, layout: [LotId], last: Int, rows: Int) {

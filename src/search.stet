@@ -19,7 +19,30 @@ pub fn usual_steps(job: Job) -> Int {
   (if job.stacking_lot() is none { 10_000_000 } else { 1_000_000 }) + 20 * job.room.area()
 }
 
+// Loose limits leave more ways to go wrong, so the search can give up on them, though it finds a
+// layout for tighter ones. That layout keeps the loose limits too.
 pub fn find_layout(job: Job, max_steps: Int) -> Outcome {
+  claim if result is :found(layout) { is_blended(job, layout) }
+  claim if result is :impossible { is_impossible(job) }
+
+  outcome = run_attempts(job, max_steps)
+  if outcome is :found(_) { return outcome }
+
+  tighter = tightened_to_ratio(job) else return outcome
+  :found(layout) = run_attempts(tighter, max_steps) else return outcome
+  proof rules.keeps_looser_limits(tighter, job, layout)
+  :found(layout)
+}
+
+// The same job with both limits at its ratio, if its own are looser.
+fn tightened_to_ratio(job: Job) -> Job? {
+  ratio = try job.ratio()
+  Room { max_run, max_stack, .. } = job.room
+  if min(max_run, max_stack) < ratio or max(max_run, max_stack) == ratio { return none }
+  job.with_limits(ratio, ratio)
+}
+
+fn run_attempts(job: Job, max_steps: Int) -> Outcome {
   claim if result is :found(layout) { is_blended(job, layout) }
   claim if result is :impossible { is_impossible(job) }
 
