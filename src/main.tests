@@ -268,6 +268,20 @@ test "a refusal ends with limits that do get a plan" {
   })
 }
 
+test "suggested limits don't force a band that looser ones avoid" {
+  (job, given) = each(
+    ("--rows 23 --tiles-per-row 13 A:24x13 B:1x13", "--max-run 2"),
+    ("--rows 24 --tiles-per-row 10 A:16x15 B:2x15", "--max-run 2 --max-stack 1000000000"),
+  )
+
+  with_tool(() => {
+    refused = run_command("{job} {given}")
+    (_, some(advised)) = refused.stderr.cut_text(" Or try ") else panic("there's advice")
+    planned = run_command("{job} {advised.trim_suffix(".\n")}")
+    expect planned.exit_code == 0 and not planned.stderr.contains("uneven")
+  })
+}
+
 test "giving up ends with advice too" {
   with_tool(() => {
     message = "the search gave up without a plan, though there may be one. Lot A holds 88 of the "
