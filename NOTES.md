@@ -4,12 +4,6 @@
 
 None.
 
-## Known faults
-
-- Suggested limits can force a band down the room, even when looser ones would avoid it. The owner
-  says that they shouldn't, and that mending it is separate work. It happens to about 1 everyday job
-  in 100, and 1 in 6 if a very large `--max-stack` was given.
-
 ## Rules that must always hold
 
 1. Every place on my floor gets one tile, and I'm never told to lay more of a lot than I have.
@@ -21,7 +15,8 @@ None.
 6. What I paste to my helper lists the same boxes, in the same order, as my printed plan.
 7. I'm told that my job is impossible only if no layout keeps the limits that I gave, and leaves
    the tiles that I asked to keep.
-8. Limits that I'm told to try give me a plan, with the same tiles kept.
+8. Limits that I'm told to try give me a plan, with the same tiles kept. It's an even one, if the
+   loosest limits give me an even one.
 9. When my floor is done, I have at least as many tiles of each lot as I asked to keep, or the whole
    lot if it's smaller.
 10. With no main lot, or with `--max-stack 1`, I get the plan that earlier versions gave me.
@@ -41,8 +36,8 @@ None.
   rows, and spares that aren't kept may be laid in place of other tiles.
 - Where the main lot may stack, a lot with at most a quarter of the tiles is kept from drawing
   diagonal lines, as far as the limits allow. No job is refused for that either.
-- Suggested limits are never below those given, and lowering either raised one by one gets no plan.
-  Where several pairs would do, both limits are raised together, and then each is lowered again.
+- Where several pairs of limits could be suggested, both limits are raised together, and then each is
+  lowered again.
 - If the boxes don't cover the room, the message says so, whatever is kept.
 - A job that gets no plan, but would get one without `--keep`, is told so. Its lots aren't blamed.
 - Warnings come after the plan is printed and before it's copied. They aren't copied.

@@ -3,6 +3,7 @@
 // The search can give up, so limits that are looser than some that work aren't sure to work too.
 // So this never reasons from one answer to another. What it says of some limits, it has tried.
 import ./job { Count, Job, has_ratio, max_tiles }
+import ./plan { Plan }
 import ./search
 
 pub data Limits { max_run: Count, max_stack: Count }
@@ -13,6 +14,13 @@ pub const loosest = Limits { max_run: max_tiles, max_stack: max_tiles }
 pub fn gets_plan(job: Job, limits: Limits) -> Bool {
   changed = job.with_limits(limits.max_run, limits.max_stack)
   search.find_layout(changed, search.usual_steps(changed)) is :found(_)
+}
+
+// Whether the same command with these limits would get a plan with no uneven lot.
+fn gets_even_plan(job: Job, limits: Limits) -> Bool {
+  changed = job.with_limits(limits.max_run, limits.max_stack)
+  planned = Plan(changed, search.usual_steps(changed)) catch _ { return false }
+  planned.uneven_lots.is_empty()
 }
 
 // A job that gets a plan with both limits at its ratio gets one with any looser limits.
@@ -30,17 +38,22 @@ pub proof fn loosening_keeps_a_plan(job: Job, ratio: Count, looser: Limits) {
   prove search.usual_steps(tight) == search.usual_steps(loose)
 }
 
-// The limits get a plan, and neither is below the job's own. Lowering a raised one by one gets
-// none.
+// The limits get a plan, which is even if the plan for the loosest limits is.
+spec fn is_enough(job: Job, limits: Limits) -> Bool {
+  if gets_even_plan(job, loosest) { gets_even_plan(job, limits) } else { gets_plan(job, limits) }
+}
+
+// The limits are enough, and neither is below the job's own. Lowering a raised one by one isn't.
 pub spec fn is_just_enough(job: Job, limits: Limits) -> Bool {
   Limits { max_run, max_stack } = limits
   gets_plan(job, limits)
+    and is_enough(job, limits)
     and max_run >= job.room.max_run
     and max_stack >= job.room.max_stack
     and (max_run == job.room.max_run
-      or not gets_plan(job, Limits { max_run: max_run - 1, max_stack }))
+      or not is_enough(job, Limits { max_run: max_run - 1, max_stack }))
     and (max_stack == job.room.max_stack
-      or not gets_plan(job, Limits { max_run, max_stack: max_stack - 1 }))
+      or not is_enough(job, Limits { max_run, max_stack: max_stack - 1 }))
 }
 
 pub fn looser_limits(job: Job) -> Limits? {

@@ -1,11 +1,19 @@
 import ./helpers { any_good_layout, everyday_job, job_of, obeys_spec, small_jobs, with_limits }
-import ./plan { Plan }
+import ./job { LotId }
+
+fn layout_with(job: Job, max_run: Int, max_stack: Int) -> List<LotId>? {
+  changed = with_limits(job, max_run, max_stack)
+  planned = Plan(changed, search.usual_steps(changed)) catch _ { return none }
+  expect obeys_spec(changed, planned.layout)
+  planned.layout
+}
 
 fn is_planned(job: Job, max_run: Int, max_stack: Int) -> Bool {
-  changed = with_limits(job, max_run, max_stack)
-  planned = Plan(changed, search.usual_steps(changed)) catch _ { return false }
-  expect obeys_spec(changed, planned.layout)
-  true
+  layout_with(job, max_run, max_stack) is not none
+}
+
+fn is_even(job: Job, max_run: Int, max_stack: Int) -> Bool {
+  layout_with(job, max_run, max_stack) is some(layout) and helpers.is_even_floor(job, layout)
 }
 
 // The advice has to work, and not with either of the raised limits one lower.
@@ -17,13 +25,32 @@ fn expect_just_enough(job: Job, works: fn(Int, Int) -> Bool) {
   expect max_stack == job.room.max_stack or not works(max_run, max_stack - 1)
 }
 
-test "an everyday job gets a plan, or the limits that are just enough for one" {
+test "an everyday job gets a plan, or the limits that are just enough for an even one" {
   set_time_limit(120s)
   for seed in 0..40 {
     job = with_limits(everyday_job(seed), 1 + seed % 3, 1 + seed / 3 % 2)
     if is_planned(job, job.room.max_run, job.room.max_stack) { continue }
-    expect_just_enough(job, (max_run, max_stack) => is_planned(job, max_run, max_stack))
+    expect is_even(job, max_tiles, max_tiles)
+    expect_just_enough(job, (max_run, max_stack) => is_even(job, max_run, max_stack))
   }
+}
+
+test "so does one that's given one limit as loose as can be" {
+  set_time_limit(120s)
+  for seed in 0..20 {
+    (run, stack) = if seed % 2 == 0 { (2, max_tiles) } else { (max_tiles, 1) }
+    job = with_limits(everyday_job(seed), run, stack)
+    if is_planned(job, run, stack) { continue }
+    expect is_even(job, max_tiles, max_tiles)
+    expect_just_enough(job, (max_run, max_stack) => is_even(job, max_run, max_stack))
+  }
+}
+
+test "if the loosest limits give an uneven plan, the advice is just enough for any plan" {
+  // Such jobs are very rare. Boxes of one tile leave this one almost no way to move a tile.
+  job = job_of(153, 2, 1, [(165, 1), (43, 1), (4, 30)], keep: 2)
+  expect is_planned(job, max_tiles, max_tiles) and not is_even(job, max_tiles, max_tiles)
+  expect_just_enough(job, (max_run, max_stack) => is_planned(job, max_run, max_stack))
 }
 
 test "a small job's advice agrees with trying every layout" {
