@@ -1,4 +1,5 @@
-// Finds looser limits that would get a plan, for a job with a main lot that got none.
+// Finds looser limits that would get a plan, for a job with a main lot that got none. The tightest
+// that do can force a band, so it looks for an even plan if the loosest limits give one.
 //
 // The search can give up, so limits that are looser than some that work aren't sure to work too.
 // So this never reasons from one answer to another. What it says of some limits, it has tried.
@@ -40,14 +41,13 @@ pub proof fn loosening_keeps_a_plan(job: Job, ratio: Count, looser: Limits) {
 
 // The limits get a plan, which is even if the plan for the loosest limits is.
 spec fn is_enough(job: Job, limits: Limits) -> Bool {
-  if gets_even_plan(job, loosest) { gets_even_plan(job, limits) } else { gets_plan(job, limits) }
+  gets_plan(job, limits) and (gets_even_plan(job, limits) or not gets_even_plan(job, loosest))
 }
 
 // The limits are enough, and neither is below the job's own. Lowering a raised one by one isn't.
 pub spec fn is_just_enough(job: Job, limits: Limits) -> Bool {
   Limits { max_run, max_stack } = limits
-  gets_plan(job, limits)
-    and is_enough(job, limits)
+  is_enough(job, limits)
     and max_run >= job.room.max_run
     and max_stack >= job.room.max_stack
     and (max_run == job.room.max_run
@@ -62,25 +62,33 @@ pub fn looser_limits(job: Job) -> Limits? {
 
   if job.main_lot() is none or not gets_plan(job, loosest) { return none }
 
+  aim: Aim = if gets_even_plan(job, loosest) { :even_plan } else { :any_plan }
+
   // Raising both together keeps them close. One that's far looser than the other would let the
   // top-up be squeezed into a few columns or rows.
   given = Limits { max_run: job.room.max_run, max_stack: job.room.max_stack }
-  var limits = tighten(job, given, :both, min(given.max_run, given.max_stack), max_tiles)
+  var limits = tighten(job, aim, given, :both, min(given.max_run, given.max_stack), max_tiles)
   loop {
     invariant limits.max_run >= given.max_run and limits.max_stack >= given.max_stack
 
     // A limit is only lowered to one that has been tried.
-    invariant gets_plan(job, limits)
+    invariant meets(job, aim, limits)
 
     Limits { max_run, max_stack } = limits
-    if max_run > given.max_run and gets_plan(job, limits.set(:run, max_run - 1)) {
-      limits = tighten(job, limits, :run, given.max_run - 1, max_run - 1)
-    } else if max_stack > given.max_stack and gets_plan(job, limits.set(:stack, max_stack - 1)) {
-      limits = tighten(job, limits, :stack, given.max_stack - 1, max_stack - 1)
+    if max_run > given.max_run and meets(job, aim, limits.set(:run, max_run - 1)) {
+      limits = tighten(job, aim, limits, :run, given.max_run - 1, max_run - 1)
+    } else if max_stack > given.max_stack and meets(job, aim, limits.set(:stack, max_stack - 1)) {
+      limits = tighten(job, aim, limits, :stack, given.max_stack - 1, max_stack - 1)
     } else {
       return limits
     }
   }
+}
+
+type Aim = any_plan | even_plan
+
+fn meets(job: Job, aim: Aim, limits: Limits) -> Bool {
+  gets_plan(job, limits) and (aim is :any_plan or gets_even_plan(job, limits))
 }
 
 type Which = run | stack | both
@@ -94,11 +102,18 @@ fn Limits.set(self, which: Which, limit: Count) -> Limits {
   }
 }
 
-// Looks above `too_low` for a low setting that gets a plan, given that `enough` does. The answer is
-// usually small, so this doubles from below before it halves the gap.
-fn tighten(job: Job, limits: Limits, which: Which, too_low: Int, enough: Count) -> Limits {
+// Looks above `too_low` for a low setting that meets the aim, given that `enough` does. The answer
+// is usually small, so this doubles from below before it halves the gap.
+fn tighten(
+  job: Job,
+  aim: Aim,
+  limits: Limits,
+  which: Which,
+  too_low: Int,
+  enough: Count,
+) -> Limits {
   require 0 <= too_low <= enough
-  claim result == limits.set(which, enough) or gets_plan(job, result)
+  claim result == limits.set(which, enough) or meets(job, aim, result)
   claim any limit: Count {
     result == limits.set(which, limit) and (limit > too_low or limit == enough)
   }
@@ -106,11 +121,11 @@ fn tighten(job: Job, limits: Limits, which: Which, too_low: Int, enough: Count) 
   var low = too_low, high = enough
   while high - low > 1 {
     // The upper end only moves to a setting that has been tried.
-    invariant high == enough or gets_plan(job, limits.set(which, high))
+    invariant high == enough or meets(job, aim, limits.set(which, high))
     invariant low >= too_low and (high > too_low or high == enough)
 
     limit = Count(min(max(2 * low, 1), (low + high) / 2))
-    if gets_plan(job, limits.set(which, limit)) { high = limit } else { low = limit }
+    if meets(job, aim, limits.set(which, limit)) { high = limit } else { low = limit }
   }
 
   limits.set(which, high)

@@ -48,7 +48,8 @@ test "so does one that's given one limit as loose as can be" {
 
 test "if the loosest limits give an uneven plan, the advice is just enough for any plan" {
   // Such jobs are very rare. Boxes of one tile leave this one almost no way to move a tile.
-  job = job_of(153, 2, 1, [(165, 1), (43, 1), (4, 30)], keep: 2)
+  job = job_of(160, 2, 1, [(101, 2), (142, 1), (1, 30)], keep: 5)
+  expect not is_planned(job, 1, 1)
   expect is_planned(job, max_tiles, max_tiles) and not is_even(job, max_tiles, max_tiles)
   expect_just_enough(job, (max_run, max_stack) => is_planned(job, max_run, max_stack))
 }
