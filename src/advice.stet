@@ -62,11 +62,12 @@ pub fn looser_limits(job: Job) -> Limits? {
 
   if job.main_lot() is none or not gets_plan(job, loosest) { return none }
 
-  aim: Aim = if gets_even_plan(job, loosest) { :even_plan } else { :any_plan }
+  aim = Aim { is_even: gets_even_plan(job, loosest), has_fallback: has_fallback(job) }
 
   // Raising both together keeps them close. One that's far looser than the other would let the
   // top-up be squeezed into a few columns or rows.
   given = Limits { max_run: job.room.max_run, max_stack: job.room.max_stack }
+  proof falls_back_on_ratio(job, loosest)
   var limits = tighten(job, aim, given, :both, min(given.max_run, given.max_stack), max_tiles)
   loop {
     invariant limits.max_run >= given.max_run and limits.max_stack >= given.max_stack
@@ -80,15 +81,42 @@ pub fn looser_limits(job: Job) -> Limits? {
     } else if max_stack > given.max_stack and meets(job, aim, limits.set(:stack, max_stack - 1)) {
       limits = tighten(job, aim, limits, :stack, given.max_stack - 1, max_stack - 1)
     } else {
+      proof falls_back_on_ratio(job, limits)
+      proof falls_back_on_ratio(job, limits.set(:run, max(max_run - 1, 1)))
+      proof falls_back_on_ratio(job, limits.set(:stack, max(max_stack - 1, 1)))
       return limits
     }
   }
 }
 
-type Aim = any_plan | even_plan
+// These are slow to work out, and are the same for all the limits that are tried.
+data Aim { is_even: Bool, has_fallback: Bool }
+
+// Whether the search finds a layout for the job's ratio, which looser limits can fall back on.
+fn has_fallback(job: Job) -> Bool {
+  ratio = job.ratio() else return false
+  has_own_layout(job, Limits { max_run: ratio, max_stack: ratio })
+}
+
+fn has_own_layout(job: Job, limits: Limits) -> Bool {
+  changed = job.with_limits(limits.max_run, limits.max_stack)
+  search.run_attempts(changed, search.usual_steps(changed)) is :found(_)
+}
 
 fn meets(job: Job, aim: Aim, limits: Limits) -> Bool {
-  gets_plan(job, limits) and (aim is :any_plan or gets_even_plan(job, limits))
+  has_plan = if aim.has_fallback { gets_plan(job, limits) } else { has_own_layout(job, limits) }
+  has_plan and (not aim.is_even or gets_even_plan(job, limits))
+}
+
+// Whatever its limits, a job falls back on the same search.
+proof fn falls_back_on_ratio(job: Job, limits: Limits) {
+  spec changed = job.with_limits(limits.max_run, limits.max_stack)
+  claim changed.ratio() == job.ratio()
+  claim if job.ratio() is some(ratio) {
+    changed.with_limits(ratio, ratio) == job.with_limits(ratio, ratio)
+      and (limits.max_stack < ratio
+        or search.usual_steps(changed) == search.usual_steps(job.with_limits(ratio, ratio)))
+  }
 }
 
 type Which = run | stack | both

@@ -42,7 +42,8 @@ fn tightened_to_ratio(job: Job) -> Job? {
   job.with_limits(ratio, ratio)
 }
 
-fn run_attempts(job: Job, max_steps: Int) -> Outcome {
+// The search itself, with just the job's own limits.
+pub fn run_attempts(job: Job, max_steps: Int) -> Outcome {
   claim if result is :found(layout) { is_blended(job, layout) }
   claim if result is :impossible { is_impossible(job) }
 
