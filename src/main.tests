@@ -440,6 +440,25 @@ test "if it's the kept tiles that cost the plan, the lots aren't blamed" {
   })
 }
 
+const keep_fewer_for_limits =
+  "Without --keep, looser limits would get a plan, so try keeping fewer tiles."
+
+test "nor are they if it's the kept tiles that leave no limits to suggest" {
+  (job, keep, fewer) = each(
+    ("--rows 10 --tiles-per-row 12 --max-run 3 A:8x4 B:4x4 C:22x4", 5, 4),
+    ("--rows 12 --tiles-per-row 14 --max-run 2 A:13x10 B:7x10 C:2x4", 8, 0),
+  )
+
+  with_tool(() => {
+    expect run_command("{job} --keep {keep}")
+      == failure(1, "no plan can keep the rules. {keep_fewer_for_limits}")
+
+    advised = run_command("{job} --keep {fewer}")
+    expect advised.exit_code == 1 and advised.stdout == ""
+    expect advised.stderr.contains("Swap some of its boxes for other lots. Or try --max-run")
+  })
+}
+
 test "a job that has no plan anyway is refused in the same words" {
   job = "--rows 12 --tiles-per-row 14 --max-run 2 4471:12x10 4472:7x10"
   with_tool(() => {
