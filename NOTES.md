@@ -40,6 +40,7 @@ None.
   lowered again.
 - If the boxes don't cover the room, the message says so, whatever is kept.
 - A job that gets no plan, but would get one without `--keep`, is told so. Its lots aren't blamed.
+  That comes before saying that looser limits would get one without `--keep`.
 - Warnings come after the plan is printed and before it's copied. They aren't copied.
 - Boxes that the floor doesn't need come last in the sequence, marked as spares.
 - A run of one lot ends with its row. It doesn't carry on into the next.

@@ -56,11 +56,14 @@ pub spec fn is_just_enough(job: Job, limits: Limits) -> Bool {
       or not is_enough(job, Limits { max_run, max_stack: max_stack - 1 }))
 }
 
+// Whether there are limits to suggest, if the job gets no plan.
+pub fn can_help(job: Job) -> Bool { job.main_lot() is not none and gets_plan(job, loosest) }
+
 pub fn looser_limits(job: Job) -> Limits? {
   claim (result is none) == (job.main_lot() is none or not gets_plan(job, loosest))
   claim if result is some(limits) { is_just_enough(job, limits) }
 
-  if job.main_lot() is none or not gets_plan(job, loosest) { return none }
+  if not can_help(job) { return none }
 
   aim = Aim { is_even: gets_even_plan(job, loosest), has_fallback: has_fallback(job) }
 

@@ -38,7 +38,7 @@ claim before user.any_copy(copied) {
 }
 
 // The job on the command line is only called impossible if it is.
-claim before plan.NoPlan.message(reason, _) {
+claim before plan.NoPlan.message(reason, _, _) {
   any cli.read<Options>(_, _, _, _, _) returned options {
     any Plan.new(wanted, _) failed {
       asks_for(options, wanted) and (reason is :gave_up or rules.is_impossible(wanted))
@@ -108,9 +108,14 @@ fn print_and_copy(planned: Plan) -> Bool {
 fn refusal(reason: plan.NoPlan, wanted: Job) -> Text {
   proved require reason is :gave_up or rules.is_impossible(wanted)
 
-  message = reason.message(wanted)
-  limits = advice.looser_limits(wanted) else return message
-  "{message} {limits.suggestion()}"
+  if advice.looser_limits(wanted) is some(limits) {
+    return "{reason.message(wanted)} {limits.suggestion()}"
+  }
+
+  reason.message(
+    wanted,
+    keep_costs_advice: wanted.keep > 0 and advice.can_help(wanted.keeping_none()),
+  )
 }
 
 fn complain(exit_code: u8, message: Str) -> u8 {

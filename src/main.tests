@@ -469,7 +469,7 @@ fn refusal_of(wanted: Job) -> Text? {
 test "a refusal with no limits speaks of --keep just if dropping it gets a plan or limits" {
   set_time_limit(120s)
   var jobs = helpers.small_keeping_jobs(), for_limits = 0
-  for seed in 0..30 {
+  for seed in 0..80 {
     tight = helpers.with_limits(helpers.everyday_job(seed), 2, 1)
     jobs.push(helpers.keeping(tight, 12) else continue)
   }

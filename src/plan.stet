@@ -48,17 +48,19 @@ fn double_check(job: Job, layout: [LotId]) {
   if not rules.check(job, layout) { panic("the floor breaks a rule") }
 }
 
-pub fn NoPlan.message(self, job: Job) -> Text {
+// `keep_costs_advice` says that no limits can be suggested, but some could with no tiles kept.
+pub fn NoPlan.message(self, job: Job, keep_costs_advice: Bool = false) -> Text {
   proved require self is :gave_up or rules.is_impossible(job)
 
+  hint = @hint(job, keep_costs_advice)
   match self {
-    :impossible => "no plan can keep the rules. {@hint(job)}"
-    :gave_up => "the search gave up without a plan, though there may be one. {@hint(job)}"
+    :impossible => "no plan can keep the rules. {hint}"
+    :gave_up => "the search gave up without a plan, though there may be one. {hint}"
   }
 }
 
-// The lots are only blamed if the job gets no plan even with no tiles kept.
-fn NoPlan.hint(self, job: Job) -> Text {
+// The lots are only blamed if the job would fare no better with no tiles kept.
+fn NoPlan.hint(self, job: Job, keep_costs_advice: Bool) -> Text {
   proved require self is :gave_up or rules.is_impossible(job)
 
   if job.keep == 0 {
@@ -68,6 +70,8 @@ fn NoPlan.hint(self, job: Job) -> Text {
   unkept = job.keeping_none()
   match search.find_layout(unkept, search.usual_steps(unkept)) {
     :found(_) => "The job gets a plan without --keep, so try keeping fewer tiles."
+    :impossible | :gave_up if keep_costs_advice =>
+      "Without --keep, looser limits would get a plan, so try keeping fewer tiles."
     :impossible if self is :impossible => diagnosis(unkept)
     else => suggestion(unkept)
   }
