@@ -20,15 +20,17 @@ fn unpin(job: Job, edit layout: List<LotId>) {
 // the rules.
 fn evened_out(job: Job, layout: [LotId]) -> List<LotId> {
   var draft = Draft(job, layout), rng = random.new(0)
-  var best = draft.unevenness()
-  for _ in 0..tries(job) {
-    if best.sum() == 0 { break }
+  var best = draft.unevenness(), last_gain = 0
+  most_idle = patience(job, layout)
+  for turn in 0..unpin_effort / ((job.room.rows + job.room.tiles_per_row) * job.lots.size) {
+    if best.sum() == 0 or turn - last_gain > most_idle { break }
 
     id = rng.weighted(best.map(each => F64(each))) else panic("a lot is uneven")
     draft.change(id, edit rng)
     if draft.mend(edit rng) and draft.keeps_counts() and not draft.draws_line() {
       after = draft.unevenness()
       if after.sum() <= best.sum() {
+        if after.sum() < best.sum() { last_gain = turn }
         best = after
         draft.keep()
         continue
@@ -41,10 +43,11 @@ fn evened_out(job: Job, layout: [LotId]) -> List<LotId> {
   draft.layout
 }
 
-// Some floors can't be made even, and advice may try dozens of those, so it has to give up soon.
-fn tries(job: Job) -> Int {
-  counts = (job.room.rows + job.room.tiles_per_row) * job.lots.size
-  min(10_000 + 20 * job.room.area(), unpin_effort / counts)
+// How many changes in a row may leave the floor no more even, before it stops. Some floors can't be
+// made even, and advice may try dozens of those. But the more tiles there are to break up the main
+// lot, the longer it can take to free one.
+fn patience(job: Job, layout: [LotId]) -> Int {
+  10_000 + 20 * layout.count(id => not job.is_main(id))
 }
 
 // A floor with a change that can still be undone.

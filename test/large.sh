@@ -35,6 +35,14 @@ expect_plan 1000 1000 2 1003 --keep 1000 A:401x1000 B:351x1000 C:251x1000
 test "$(tr -cd B < printed | wc -c)" = $((350000 + 351 + 1))  # The map, the pulls and a heading.
 expect_plan 1000 1000 8 1002 --max-stack 8 --keep 1000 A:801x1000 B:201x1000
 
+# The limits force B into the middle row, so evening it out has to give up.
+expect_plan 1001 1000 1000 2 --max-stack 500 A:1x1050000 B:1x1000
+grep -q "lot B is uneven" errors
+
+# The search leaves C uneven, and its 30 tiles have to be found among a million.
+expect_plan 1000 1000 1000 105002 --max-stack 1000 A:55000x10 B:50000x10 C:2x15
+test "$(grep -c uneven errors)" = 0
+
 # Takes the seconds allowed and the advice, and then the command line.
 expect_advice() {
   seconds=$1 advice=$2
@@ -56,3 +64,7 @@ expect_advice 60 "--max-run 4 --max-stack 4" \
 # An everyday job gets its advice within 10 seconds. The search gives up several times on this one.
 expect_advice 10 "--max-run 15 --max-stack 15" \
   --rows 25 --tiles-per-row 25 --max-run 1 A:1x14 B:52x12 C:2x7 D:1x9
+
+# Most of the limits that are tried for this one give a plan with a band that can't be evened out.
+expect_advice 20 "--max-run 100 --max-stack 94" \
+  --rows 101 --tiles-per-row 100 --max-run 2 A:1x10500 B:1x100
