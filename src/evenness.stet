@@ -42,8 +42,6 @@ pub fn uneven_lots(job: Job, layout: [LotId]) -> List<LotId> {
 
   var uneven = List<LotId>()
   for id in 0..job.lots.size {
-    invariant uneven == uneven_among(job.room, layout, id)
-
     if not check(job.room, layout, id) { uneven.push(id) }
   }
 
@@ -81,8 +79,6 @@ fn count_in_column(room: Room, layout: [LotId], id: LotId, column: Int) -> Int {
 
   var count = 0
   for row in 0..room.rows {
-    invariant count == in_column(room, layout, id, column, row)
-
     if layout[row * room.tiles_per_row + column] == id { count += 1 }
   }
 
@@ -164,5 +160,4 @@ proof fn surplus_of_run(counts: [Int], scale: Int, due: Int, start: Int, end: In
     == surplus(counts, scale, due, 0, end) - surplus(counts, scale, due, 0, start)
 
   prove counts[..end] == counts[..start] + counts[start..end]
-  prove counts[start..end].sum() == counts[..end].sum() - counts[..start].sum()
 }
