@@ -36,6 +36,8 @@ None.
   rows, and spares that aren't kept may be laid in place of other tiles.
 - Where the main lot may stack, a lot with at most a quarter of the tiles is kept from drawing
   diagonal lines, as far as the limits allow. No job is refused for that either.
+- A job's ratio goes by all the tiles bought, including those that are kept. A job with no main lot, or
+  with only one lot, has none.
 - Where several pairs of limits could be suggested, both limits are raised together, and then each is
   lowered again.
 - If the boxes don't cover the room, the message says so, whatever is kept.
