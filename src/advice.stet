@@ -104,6 +104,7 @@ fn has_own_layout(job: Job, limits: Limits) -> Bool {
   search.run_attempts(changed, search.usual_steps(changed)) is :found(_)
 }
 
+// The same as `is_enough`. It skips the search for the job's ratio where that's known to fail.
 fn meets(job: Job, aim: Aim, limits: Limits) -> Bool {
   has_plan = if aim.has_fallback { gets_plan(job, limits) } else { has_own_layout(job, limits) }
   has_plan and (not aim.is_even or gets_even_plan(job, limits))

@@ -34,7 +34,7 @@ pub fn Plan.new(job: Job, max_steps: Int) -> Plan {
     :gave_up => fail NoPlan.gave_up
   }
 
-  spread.across_columns(job, edit layout)
+  spread.even_out(job, edit layout)
   double_check(job, layout)
 
   uneven_lots = evenness.uneven_lots(job, layout)

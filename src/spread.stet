@@ -1,4 +1,4 @@
-// Evens out each lot from one side of the room to the other.
+// Evens out each lot from one side of the room to the other, and down it if the main lot may stack.
 //
 // The search only looks at a lot's share of the rows. Row after row, it tends to put a small lot in
 // the same few positions, which shows as a band down the room. Swapping two tiles of one row can
@@ -14,7 +14,7 @@ import ./rules { is_blended, rows_of, stack_height, stack_limit, tiles_of }
 const passes = 4
 const reach = 10  // How far along its row a tile may move in one swap.
 
-pub fn across_columns(job: Job, edit layout: List<LotId>) {
+pub fn even_out(job: Job, edit layout: List<LotId>) {
   proved require is_blended(job, layout)
   claim is_blended(job, layout)
 
