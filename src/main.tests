@@ -100,6 +100,7 @@ test "a mistake in the job is explained, and exits with 2" {
     expect run_command("{room} A:2x6 B:1000000x1000")
       == failure(2, "the boxes hold more than 1,000,000,000 tiles")
     expect run_command("{room} A:2x6 A:2x6") == failure(2, "lot A is given twice")
+    expect run_command("{room} Oak:1x4 OAK:1x4") == failure(2, "lot OAK is given twice")
     expect run_command("{room} A:2x6 B:1x6")
       == failure(2, "the room needs 24 tiles, but the boxes hold only 18")
     expect run_command(room).exit_code == 2
@@ -280,6 +281,14 @@ test "suggested limits don't force a band that looser ones avoid" {
     (_, some(advised)) = refused.stderr.cut_text(" Or try ") else panic("there's advice")
     planned = run_command("{job} {advised.trim_suffix(".\n")}")
     expect planned.exit_code == 0 and not planned.stderr.contains("uneven")
+  })
+}
+
+test "a top-up that would fill one row is advised limits that spread it" {
+  with_tool(() => {
+    refused = run_command("--rows 23 --tiles-per-row 13 --max-run 2 A:24x13 B:1x13")
+    expect refused.exit_code == 1 and refused.stdout == ""
+    expect refused.stderr.ends_with("for other lots. Or try --max-run 13 --max-stack 19.\n")
   })
 }
 

@@ -306,6 +306,36 @@ test "so do plans in which the main lot may stack" {
   expect checksum(helpers.small_stacking_jobs()) == 731_573_446
 }
 
+test "a floor with no main lot is laid as it was, tile for tile" {
+  expect plan_for(job_of(8, 11, 2, [(4, 10), (4, 8), (3, 8)])).layout == helpers.layout_of(
+    "ABACABCBABC/CABACABABAB/ABACACABCCA/BABACABABAC/"
+      + "CBABABCBACA/BACABCBACAB/ACABABACABA/CABCBACABAB"
+  )
+}
+
+test "a floor whose tiles move between rows is laid as it was, tile for tile" {
+  wanted = job_of(19, 8, 16, [(16, 10), (1, 10)], max_stack: 16, keep: 2)
+  expect plan_for(wanted).layout == helpers.layout_of(
+    "AAAAAAAA/AAAAAAAA/AAAAAAAA/AAAAAAAA/BAAAAAAA/AAAAAAAA/AABAAAAA/AAAAAAAB/AAAAAAAA/ABAAAAAA/"
+      + "AAAAAAAA/AAAAAAAA/AAAAAAAA/AAAAABAA/AAAAAAAA/AAAAAAAA/AAABBABA/AAAAAAAA/AAAAAAAA"
+  )
+}
+
+test "a floor that falls back on its ratio is laid as it was, tile for tile" {
+  wanted = job_of(25, 25, 4, [(4, 4), (75, 4), (3, 4), (90, 4)], max_stack: 4, keep: 3)
+  expect plan_for(wanted).layout == helpers.layout_of(
+    "DBDBDBDBDBDDDBDBABDBDBDBD/BDBDBDBDBDBDBDBDBDBDBDCDB/DBDBDDDBDBDBDBDBDBDBCBDBD/"
+      + "BDCDDDBDBDBABDBDBDBDBDBDB/DBDBDBDDDBDBABDBDBDBDBDBD/BDBDBDBDDDBDBDBDBDBCBDBDB/"
+      + "DDDBDBDBDBDBDBDBDBABDBDBD/DDBDBABDCDBDBDBDBDBDBDBDD/DBDBDBDBDBDBDBDBDBDBDBDDB/"
+      + "BDDDBDBDBABDBDBDBDBDBDDBD/DBADDBDBDBDBDBDBDBDBDBDDD/BDBDBDBDBDBDBDBDDDBDDDBBB/"
+      + "CBDBDBDBDBDBDDADDBDDBDDCA/BDBDBDBDBDBDDBCBBDDBDDBDD/DBDADBDBDBDDBDBDDBBDDBADB/"
+      + "BDBBDDBDBDCBDBDDBDDBBDDBD/DBDDBBDBDBBDBDDBDDBDDBBDA/BDBBDDBDBDDBDBBDDBDDBDDBB/"
+      + "ABDDBBDBDBBDBDDBBDDBDDBDD/BDBBDDBDBDDBDBBDDBBDDBDBD/DBDDBBDBDBDDBDDBBDDBBDBDB/"
+      + "BDDBDDBDBDBBDDBDDBBDDBDBD/DBBDBBDBDBDDBBDDBDDBDDBDD/BDDBDDBDBDDBDDBBDBDDBBDDB/"
+      + "DBBDBDDBDDBDDBDDBDBBDDBBD"
+  )
+}
+
 test "with no main lot, the limit on stacks changes nothing" {
   for seed in 0..300 {
     job = likely_job(seed)
