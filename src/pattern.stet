@@ -10,7 +10,7 @@
 import random
 import ./breaks { Breaks, Quota, Spacing }
 import ./job { Job, LotId, Room, max_tiles }
-import ./limits { Range }
+import ./count_ranges { Range }
 
 pub type Pattern {
   room: Room,
@@ -30,7 +30,7 @@ pub type Pattern {
     head_starts.size == targets.size,
     if quotas is some(each) { each.size == room.area() }
 
-// These limits keep a preference from overflowing.
+// These bounds keep a preference from overflowing.
 type Tiles = Int where -max_tiles <= it <= max_tiles
 type Jitter = Int where 0 <= it <= 3
 

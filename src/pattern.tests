@@ -1,7 +1,7 @@
 import ./helpers { job_of, small_jobs }
 
 fn first_pattern(job: Job) -> Pattern {
-  Pattern(job, limits.floor_ranges(job) else panic("the job is possible"), 0)
+  Pattern(job, count_ranges.floor_ranges(job) else panic("the job is possible"), 0)
 }
 
 fn colors(job: Job) -> Text {
@@ -24,7 +24,7 @@ test "spare tiles are left over in proportion, as far as the rules allow" {
 test "every attempt's targets cover the floor, and are in range" {
   attempt = each(0..4)
   for job in small_jobs() {
-    ranges = limits.floor_ranges(job) else continue
+    ranges = count_ranges.floor_ranges(job) else continue
     targets = Pattern(job, ranges, attempt).targets
     expect targets.sum() == job.room.area()
     for id, range in ranges { expect range.least <= targets[id] <= range.most }

@@ -6,7 +6,7 @@
 part proofs/fitting, proofs/found, proofs/impossible
 
 import ./job { Job, Lot, LotId, Room }
-import ./limits { Range }
+import ./count_ranges { Range, bounds_floor, holds_counts, is_within_stock }
 import ./pattern { Pattern }
 import ./rules { excess, is_blended, is_impossible, rows_of, stack_height, stack_limit, tiles_of }
 
@@ -47,7 +47,7 @@ pub fn run_attempts(job: Job, max_steps: Int) -> Outcome {
   claim if result is :found(layout) { is_blended(job, layout) }
   claim if result is :impossible { is_impossible(job) }
 
-  ranges = limits.floor_ranges(job) else return :impossible
+  ranges = count_ranges.floor_ranges(job) else return :impossible
   var attempt = 0, steps_left = max_steps
   while steps_left > 0 {
     // Lengths go 1, 2, 1, 4, 1, 2, 1, 8 and so on, to share the time between short and long
@@ -65,7 +65,7 @@ pub fn run_attempts(job: Job, max_steps: Int) -> Outcome {
 }
 
 fn run_attempt(job: Job, ranges: [Range], pattern: Pattern, steps: Int) -> Outcome {
-  proved require limits.is_within_stock(job, ranges), limits.bounds_floor(job, ranges)
+  proved require is_within_stock(job, ranges), bounds_floor(job, ranges)
   claim if result is :found(layout) { is_blended(job, layout) }
   claim if result is :impossible { is_impossible(job) }
 

@@ -19,7 +19,7 @@ test "a small job gets a layout just if trying them all finds one" {
 test "a likely job gets a layout, unless its counts rule that out" {
   for seed in 0..2000 {
     job = likely_job(seed)
-    expect is_solved(job) or limits.floor_ranges(job) is none
+    expect is_solved(job) or count_ranges.floor_ranges(job) is none
   }
 }
 
@@ -93,7 +93,7 @@ test "running out of choices shows what the counts can't" {
   // Each row needs a C, and the other tiles have to go B, A, B, A, B. That has too much A in the
   // middle.
   job = job_of(5, 2, 1, [(2, 1), (3, 1), (4, 2)])
-  expect limits.floor_ranges(job) is not none
+  expect count_ranges.floor_ranges(job) is not none
   expect search(job) is :impossible
 }
 

@@ -2,7 +2,7 @@
 part of search
 
 proof fn full_floor_is_blended(job: Job, ranges: [Range], layout: [LotId]) {
-  require limits.is_within_stock(job, ranges), all_fit(job, ranges, layout)
+  require is_within_stock(job, ranges), all_fit(job, ranges, layout)
   require layout.size == job.room.rows * job.room.tiles_per_row
   claim is_blended(job, layout)
 

@@ -59,7 +59,7 @@ proof fn next_choice_is_safe(
   tried: LotId?,
   choice: LotId?,
 ) {
-  require limits.bounds_floor(job, ranges), tiles.size < job.room.rows * job.room.tiles_per_row
+  require bounds_floor(job, ranges), tiles.size < job.room.rows * job.room.tiles_per_row
   require skips_only_dead_ends(job, pattern, tiles)
   require if tried is some(id) {
     is_dead_end(job, tiles + [id]) and skips_only_dead_ends(job, pattern, tiles + [id])
@@ -97,7 +97,7 @@ proof fn no_way_on(job: Job, tiles: [LotId]) {
 }
 
 proof fn misfit_is_dead_end(job: Job, ranges: [Range], tiles: [LotId], id: LotId) {
-  require limits.bounds_floor(job, ranges)
+  require bounds_floor(job, ranges)
   claim fits(job, ranges, tiles, id) or is_dead_end(job, tiles + [id])
 
   prove every layout: List<LotId> {
@@ -110,7 +110,7 @@ proof fn misfit_is_dead_end(job: Job, ranges: [Range], tiles: [LotId], id: LotId
 }
 
 proof fn good_tile_fits(job: Job, ranges: [Range], layout: [LotId], at: Int) {
-  require is_blended(job, layout), ranges.size == job.lots.size, limits.holds_counts(ranges, layout)
+  require is_blended(job, layout), ranges.size == job.lots.size, holds_counts(ranges, layout)
   require 0 <= at < layout.size
   claim fits(job, ranges, layout[..at], layout[at])
 
@@ -127,7 +127,7 @@ proof fn good_tile_fits(job: Job, ranges: [Range], layout: [LotId], at: Int) {
 proof fn row_pays_what_it_owes(job: Job, ranges: [Range], layout: [LotId], at: Int, lots: Int) {
   spec row_end = (at / job.room.tiles_per_row + 1) * job.room.tiles_per_row
 
-  require is_blended(job, layout), ranges.size == job.lots.size, limits.holds_counts(ranges, layout)
+  require is_blended(job, layout), ranges.size == job.lots.size, holds_counts(ranges, layout)
   require 0 <= at < row_end <= layout.size, 0 <= lots <= job.lots.size
 
   spec paid = if layout[at] < lots {
@@ -159,7 +159,7 @@ proof fn good_row_is_in_range(job: Job, ranges: [Range], layout: [LotId], id: In
   spec rows = at / job.room.tiles_per_row + 1
   spec row_end = rows * job.room.tiles_per_row
 
-  require is_blended(job, layout), ranges.size == job.lots.size, limits.holds_counts(ranges, layout)
+  require is_blended(job, layout), ranges.size == job.lots.size, holds_counts(ranges, layout)
   require 0 <= id < job.lots.size, 0 <= at < row_end <= layout.size
 
   claim row_least(job, ranges, layout[..at], id)
@@ -178,7 +178,7 @@ proof fn extremes_are_near(
   at: Int,
   rows: Int,
 ) {
-  require is_blended(job, layout), ranges.size == job.lots.size, limits.holds_counts(ranges, layout)
+  require is_blended(job, layout), ranges.size == job.lots.size, holds_counts(ranges, layout)
   require 0 <= id < job.lots.size, 0 <= at <= layout.size, 0 <= rows <= job.room.rows
 
   spec lot = job.lots[id]

@@ -1,5 +1,5 @@
-// Why each bound in limits.stet follows from the rules.
-part of limits
+// Why each bound in count_ranges.stet follows from the rules.
+part of count_ranges
 
 // A lot's count in the run of `rows` rows that begins at row `start`.
 spec fn in_run(room: Room, layout: [LotId], id: Int, start: Int, rows: Int) -> Int {

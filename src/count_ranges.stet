@@ -1,5 +1,5 @@
 // Works out, without laying any tile, how many tiles each lot can have in a good layout.
-part proofs/limits
+part proofs/count_ranges
 
 import ./job { Job, Lot, LotId, Room }
 import ./rules {
