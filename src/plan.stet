@@ -28,11 +28,17 @@ pub fn Plan.new(job: Job, max_steps: Int) -> Plan {
   claim if fails :impossible { rules.is_impossible(job) }
   claim succeeds == (search.find_layout(job, max_steps) is :found(_))
 
-  var layout = match search.find_layout(job, max_steps) {
-    :found(found) => found
+  match search.find_layout(job, max_steps) {
+    :found(layout) => Plan.from_layout(job, layout)
     :impossible => fail NoPlan.impossible
     :gave_up => fail NoPlan.gave_up
   }
+}
+
+// Evens out a layout that the search has found, and orders the boxes for it.
+pub fn Plan.from_layout(job: Job, take layout: List<LotId>) -> Plan {
+  proved require rules.is_blended(job, layout)
+  claim result.job == job
 
   spread.even_out(job, edit layout)
   double_check(job, layout)

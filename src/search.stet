@@ -19,9 +19,35 @@ pub fn usual_steps(job: Job) -> Int {
   (if job.stacking_lot() is none { 10_000_000 } else { 1_000_000 }) + 20 * job.room.area()
 }
 
+pub fn find_layout(job: Job, max_steps: Int) -> Outcome {
+  claim if result is :found(layout) { is_blended(job, layout) }
+  claim if result is :impossible { is_impossible(job) }
+
+  var searcher = Searcher()
+  searcher.search_or_fall_back(job, max_steps)
+}
+
+// For a caller that tries one job with many limits. They all fall back on the same search, which is
+// slow, so this remembers it.
+pub type Searcher { last_fallback: Search? }
+  claim if @last_fallback is some(last) {
+    run_attempts(last.job, last.max_steps) returns _
+      and last.outcome == run_attempts(last.job, last.max_steps)
+  }
+
+data Search { job: Job, max_steps: Int, outcome: Outcome }
+
+pub fn Searcher.new() -> Searcher { Searcher { last_fallback: none } }
+
+pub fn Searcher.find_layout(edit self, job: Job, max_steps: Int) -> Outcome {
+  claim find_layout(job, max_steps) returns _ and result == find_layout(job, max_steps)
+
+  @search_or_fall_back(job, max_steps)
+}
+
 // Loose limits leave more ways to go wrong, so the search can give up on them, though it finds a
 // layout for tighter ones. That layout keeps the loose limits too.
-pub fn find_layout(job: Job, max_steps: Int) -> Outcome {
+fn Searcher.search_or_fall_back(edit self, job: Job, max_steps: Int) -> Outcome {
   claim if result is :found(layout) { is_blended(job, layout) }
   claim if result is :impossible { is_impossible(job) }
 
@@ -29,9 +55,21 @@ pub fn find_layout(job: Job, max_steps: Int) -> Outcome {
   if outcome is :found(_) { return outcome }
 
   tighter = tightened_to_ratio(job) else return outcome
-  :found(layout) = run_attempts(tighter, max_steps) else return outcome
+  :found(layout) = @recall_or_search(tighter, max_steps) else return outcome
   proof rules.keeps_looser_limits(tighter, job, layout)
   :found(layout)
+}
+
+fn Searcher.recall_or_search(edit self, job: Job, max_steps: Int) -> Outcome {
+  claim run_attempts(job, max_steps) returns _ and result == run_attempts(job, max_steps)
+
+  if @last_fallback is some(last) and last.job == job and last.max_steps == max_steps {
+    return last.outcome
+  }
+
+  outcome = run_attempts(job, max_steps)
+  @last_fallback = Search { job, max_steps, outcome }
+  outcome
 }
 
 // The same job with both limits at its ratio, if its own are looser.
@@ -43,7 +81,7 @@ fn tightened_to_ratio(job: Job) -> Job? {
 }
 
 // The search itself, with just the job's own limits.
-pub fn run_attempts(job: Job, max_steps: Int) -> Outcome {
+fn run_attempts(job: Job, max_steps: Int) -> Outcome {
   claim if result is :found(layout) { is_blended(job, layout) }
   claim if result is :impossible { is_impossible(job) }
 
