@@ -152,5 +152,3 @@ fn tighten(
 
   limits.set(which, high)
 }
-
-pub fn Limits.suggestion(self) -> Text { "Or try --max-run {@max_run} --max-stack {@max_stack}." }

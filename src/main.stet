@@ -7,6 +7,7 @@ import ./advice
 import ./job { Count, Job, Keep, Room }
 import ./lines
 import ./plan { Plan }
+import ./refusal { Refusal }
 import ./report
 import ./rules
 import ./search
@@ -38,10 +39,10 @@ claim before user.any_copy(copied) {
 }
 
 // The job on the command line is only called impossible if it is.
-claim before plan.NoPlan.message(reason, _, _) {
+claim before Refusal.message(refused) {
   any cli.read<Options>(_, _, _, _, _) returned options {
     any Plan.new(wanted, _) failed {
-      asks_for(options, wanted) and (reason is :gave_up or rules.is_impossible(wanted))
+      asks_for(options, wanted) and (refused.reason is :gave_up or rules.is_impossible(wanted))
     }
   }
 }
@@ -50,10 +51,11 @@ claim before plan.NoPlan.message(reason, _, _) {
 claim before Plan.new(wanted, steps) { steps == search.usual_steps(wanted) }
 
 // The limits that are suggested are just enough for the job on the command line.
-claim before advice.Limits.suggestion(limits) {
+claim before Refusal.message(refused) {
   any cli.read<Options>(_, _, _, _, _) returned options {
     any Plan.new(wanted, _) failed {
-      asks_for(options, wanted) and advice.is_just_enough(wanted, limits)
+      asks_for(options, wanted)
+        and if refused.limits is some(limits) { advice.is_just_enough(wanted, limits) }
     }
   }
 }
@@ -104,20 +106,6 @@ fn print_and_copy(planned: Plan) -> Bool {
   user.any_copy(report.pull_sequence(planned))
 }
 
-// Says why there's no plan, and what limits would get one.
-fn refusal(reason: plan.NoPlan, wanted: Job) -> Text {
-  proved require reason is :gave_up or rules.is_impossible(wanted)
-
-  if advice.looser_limits(wanted) is some(limits) {
-    return "{reason.message(wanted)} {limits.suggestion()}"
-  }
-
-  reason.message(
-    wanted,
-    keep_costs_advice: wanted.keep > 0 and advice.can_help(wanted.keeping_none()),
-  )
-}
-
 fn complain(exit_code: u8, message: Str) -> u8 {
   io.report(exit_code, "dyelot: {system.unquoted_line(message)}")
 }
@@ -136,7 +124,7 @@ fn main() -> u8 {
   options = cli.read<Options>("dyelot") catch e { return cli.report(e) }
   wanted = read_job(options) catch e { return complain(2, e.message()) }
   steps = search.usual_steps(wanted)
-  planned = Plan(wanted, steps) catch e { return complain(1, refusal(e, wanted)) }
+  planned = Plan(wanted, steps) catch e { return complain(1, Refusal(wanted, e).message()) }
   is_copied = print_and_copy(planned) catch e {
     return complain(3, "the plan couldn't be printed, so nothing was copied: {e.text()}")
   }

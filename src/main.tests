@@ -2,7 +2,6 @@
 import exec { Script }
 import unix
 import server/scenarios { CommandResult, run_command, start_command }
-import ./helpers
 
 with scenarios
 
@@ -467,41 +466,6 @@ test "nor are they if it's the kept tiles that leave no limits to suggest" {
     expect advised.exit_code == 1 and advised.stdout == ""
     expect advised.stderr.contains("Swap some of its boxes for other lots. Or try --max-run")
   })
-}
-
-// What the setter is told, if the job gets no plan.
-fn refusal_of(wanted: Job) -> Text? {
-  _ = Plan(wanted, search.usual_steps(wanted)) catch e { return refusal(e, wanted) }
-  none
-}
-
-test "a refusal with no limits speaks of --keep just if dropping it gets a plan or limits" {
-  set_time_limit(120s)
-  var jobs = helpers.small_keeping_jobs(), for_limits = 0
-  for seed in 0..80 {
-    tight = helpers.with_limits(helpers.everyday_job(seed), 2, 1)
-    jobs.push(helpers.keeping(tight, 12) else continue)
-  }
-
-  for kept in jobs {
-    told = refusal_of(kept) else continue
-    if told.contains("Or try") {
-      expect not told.contains(keep_fewer_for_limits)
-      continue
-    }
-
-    (_, some(hint)) = told.cut_text(". ") else panic("there's a hint")
-    match refusal_of(Job(kept.room, kept.lots)) {
-      none => expect hint == "The job gets a plan without --keep, so try keeping fewer tiles."
-      some(unkept) if unkept.contains("Or try") => {
-        expect hint == keep_fewer_for_limits
-        for_limits += 1
-      }
-      some(_) => expect not hint.contains("--keep")
-    }
-  }
-
-  expect for_limits > 10
 }
 
 test "a job that has no plan anyway is refused in the same words" {

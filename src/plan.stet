@@ -53,54 +53,3 @@ fn double_check(job: Job, layout: [LotId]) {
 
   if not rules.check(job, layout) { panic("the floor breaks a rule") }
 }
-
-// `keep_costs_advice` says that no limits can be suggested, but some could with no tiles kept.
-pub fn NoPlan.message(self, job: Job, keep_costs_advice: Bool = false) -> Text {
-  proved require self is :gave_up or rules.is_impossible(job)
-
-  hint = @hint(job, keep_costs_advice)
-  match self {
-    :impossible => "no plan can keep the rules. {hint}"
-    :gave_up => "the search gave up without a plan, though there may be one. {hint}"
-  }
-}
-
-// The lots are only blamed if the job would fare no better with no tiles kept.
-fn NoPlan.hint(self, job: Job, keep_costs_advice: Bool) -> Text {
-  proved require self is :gave_up or rules.is_impossible(job)
-
-  if job.keep == 0 {
-    return if self is :impossible { diagnosis(job) } else { suggestion(job) }
-  }
-
-  unkept = job.keeping_none()
-  match search.find_layout(unkept, search.usual_steps(unkept)) {
-    :found(_) => "The job gets a plan without --keep, so try keeping fewer tiles."
-    :impossible | :gave_up if keep_costs_advice =>
-      "Without --keep, looser limits would get a plan, so try keeping fewer tiles."
-    :impossible if self is :impossible => diagnosis(unkept)
-    else => suggestion(unkept)
-  }
-}
-
-const small_boxes = "Small boxes leave little slack in the shares, so try another mix of boxes."
-
-// This says what's wrong with a job's lots, so there has to be something wrong with them.
-fn diagnosis(job: Job) -> Text {
-  proved require job.keep == 0, rules.is_impossible(job)
-
-  holding = lot_over_half(job) else return small_boxes
-  "{holding}, which is too many to spread out. Swap some of its boxes for other lots."
-}
-
-fn suggestion(job: Job) -> Text {
-  holding = lot_over_half(job) else return small_boxes
-  "{holding}, so it may help to swap some of its boxes for other lots."
-}
-
-// Says which lot holds over half of the stock, if one does.
-fn lot_over_half(job: Job) -> Text? {
-  id = try job.main_lot()
-  lot = job.lots[id]
-  "Lot {lot.name} holds {lot.tiles()} of the {job.stock} tiles"
-}

@@ -41,34 +41,6 @@ test "a job with no plan says whether that's certain" {
   expect Plan(job_of(10, 10, 2, [(5, 10), (5, 10)]), max_steps: 10) fails :gave_up
 }
 
-test "giving up isn't worded as a certainty" {
-  expect NoPlan.gave_up.message(job_of(2, 2, 1, [(2, 1), (2, 1)]))
-    == "the search gave up without a plan, though there may be one. "
-      + "Small boxes leave little slack in the shares, so try another mix of boxes."
-}
-
-test "a lot isn't called too large for a job that has a plan" {
-  job = job_of(15, 17, 1, [(142, 1), (39, 1), (23, 1), (30, 1), (13, 1), (36, 1)])
-  layout = helpers.layout_of(
-    "BADADABACAEABAFAF/ADADABACAFAFAEABA/CAFABAFADADABACAF/ABAEAFADABACAFABA/BADABACAFAEACADAF/"
-      + "AFACADADAFABABAEA/FACABABADADAEABAF/AFABADACADAFACABA/EABADACAFAFAFADAB/ABAFACADABABAEAFA/"
-      + "BACABACAEADAFADAF/ADABADAFACAEABAFA/BAFABABACADADAFAC/ACAFAFADADABABAEA/FAEACABABABAFADAF"
-  )
-
-  expect layout.size == job.room.area() and helpers.obeys_spec(job, layout)
-  expect NoPlan.gave_up.message(job)
-    == "the search gave up without a plan, though there may be one. Lot A holds 142 of the 283 "
-      + "tiles, so it may help to swap some of its boxes for other lots."
-}
-
-test "nor is it when the search gives up on the same job with nothing kept" {
-  job = job_of(11, 9, 5, [(8, 11), (2, 11)], max_stack: 3, keep: 5)
-  expect plan_for(job) fails :impossible
-  expect NoPlan.impossible.message(job)
-    == "no plan can keep the rules. Lot A holds 88 of the 110 tiles, "
-      + "so it may help to swap some of its boxes for other lots."
-}
-
 test "numbers at their limits don't overflow" {
   most = job.max_tiles
   lots: List<(Int, Int)> =
