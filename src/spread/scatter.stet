@@ -5,7 +5,7 @@ part of spread
 const scatter_passes = 30
 
 // Each pass offers every tile of a smaller lot one other place in its row, picked by chance.
-fn scatter(job: Job, main: LotId, edit layout: List<LotId>, edit surpluses: Surpluses) {
+fn scatter(job: Job, main: LotId, edit layout: List<LotId>) {
   proved require is_blended(job, layout)
   claim is_blended(job, layout)
 
@@ -13,7 +13,7 @@ fn scatter(job: Job, main: LotId, edit layout: List<LotId>, edit surpluses: Surp
 
   // The fewer tiles a lot has, the further they may have to go.
   reaches = job.lots.map(lot => max(reach, job.stock / lot.tiles()))
-  var rng = random.new(0)
+  var surpluses = Surpluses(job, layout), rng = random.new(0)
   for _ in 0..scatter_passes {
     for row in 0..job.room.rows {
       for from in 0..width {
@@ -48,41 +48,4 @@ fn looks_better(job: Job, layout: [LotId], surpluses: Surpluses, row: Int, swap:
   after = lining_up(job, layout, row, swap.left, swap.right_lot)
     + lining_up(job, layout, row, swap.right, swap.left_lot)
   after < before or (after == before and surpluses.would_shrink(swap))
-}
-
-const harmless_line = 2  // This many tiles corner to corner don't look like a line.
-const line_sight = 4     // How far along a diagonal to look, each way.
-
-// By how many tiles the diagonal lines through a place would be too long, if it had this lot.
-fn lining_up(job: Job, layout: [LotId], row: Int, column: Int, id: LotId) -> Int {
-  // A lot with over a quarter of the tiles could only avoid lines by bunching up.
-  if 4 * job.lots[id].tiles() > job.stock { return 0 }
-
-  [-1, 1].sum(across => {
-    length = 1
-      + line_from(job.room, layout, row, column, -1, -across, id)
-      + line_from(job.room, layout, row, column, 1, across, id)
-    max(length - harmless_line, 0)
-  })
-}
-
-// How many tiles of a lot follow a place, corner to corner in one direction.
-fn line_from(
-  room: Room,
-  layout: [LotId],
-  row: Int,
-  column: Int,
-  down: Int,
-  across: Int,
-  id: LotId,
-) -> Int {
-  for step in 1..=line_sight {
-    (next_row, next_column) = (row + step * down, column + step * across)
-    is_inside = 0 <= next_row < room.rows and 0 <= next_column < room.tiles_per_row
-    if not is_inside or layout[next_row * room.tiles_per_row + next_column] != id {
-      return step - 1
-    }
-  }
-
-  line_sight
 }

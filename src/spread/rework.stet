@@ -2,27 +2,27 @@
 // room, or move a tile that the limits pin to its column.
 part of spread
 
-const unpin_effort = 400_000_000  // Roughly how many counts it may look at before it stops.
+const rework_effort = 400_000_000  // Roughly how many counts it may look at before it stops.
 const max_mends = 12  // A change that takes more than this seldom ends up keeping the rules.
 
-// Makes changes by chance, and keeps each that breaks no rule and leaves the floor no less even.
-fn unpin(job: Job, edit layout: List<LotId>) {
+fn rework(job: Job, edit layout: List<LotId>) {
   proved require is_blended(job, layout)
   claim is_blended(job, layout)
 
   if evenness.uneven_lots(job, layout).is_empty() { return }
 
-  draft = evened_out(job, layout)
-  if rules.check(job, draft) { layout = draft }
+  proposed = propose_floor(job, layout)
+  if rules.check(job, proposed) { layout = proposed }
 }
 
-// This only looks at what each change touches, so it's quick. It's tested, but not proved, to keep
+// Makes changes by chance, and accepts each that breaks no rule and leaves the floor no less even.
+// It only looks at what each change touches, so it's quick. It's tested, but not proved, to keep
 // the rules.
-fn evened_out(job: Job, layout: [LotId]) -> List<LotId> {
+fn propose_floor(job: Job, layout: [LotId]) -> List<LotId> {
   var draft = Draft(job, layout), rng = random.new(0)
   var best = draft.unevenness(), last_gain = 0
   most_idle = patience(job, layout)
-  for turn in 0..unpin_effort / ((job.room.rows + job.room.tiles_per_row) * job.lots.size) {
+  for turn in 0..rework_effort / ((job.room.rows + job.room.tiles_per_row) * job.lots.size) {
     if best.sum() == 0 or turn - last_gain > most_idle { break }
 
     id = rng.weighted(best.map(each => F64(each))) else panic("a lot is uneven")
@@ -32,7 +32,7 @@ fn evened_out(job: Job, layout: [LotId]) -> List<LotId> {
       if after.sum() <= best.sum() {
         if after.sum() < best.sum() { last_gain = turn }
         best = after
-        draft.keep()
+        draft.accept()
         continue
       }
     }
@@ -50,7 +50,8 @@ fn patience(job: Job, layout: [LotId]) -> Int {
   10_000 + 20 * layout.count(id => not job.is_main(id))
 }
 
-// A floor with a change that can still be undone.
+// A floor with a change that can still be undone. A change can move tiles any distance, down the
+// room too, so this counts them in tallies and not in `Surpluses`.
 type Draft {
   job: read Job,
   layout: List<LotId>,
@@ -71,7 +72,7 @@ fn Draft.change(edit self, id: LotId, edit rng: Rng) {
   if rng.chance(0.5) {
     @swap(at, rng.below(@layout.size))
   } else {
-    @put(at, rng.below(@job.lots.size))
+    @replace_tile(at, rng.below(@job.lots.size))
   }
 }
 
@@ -95,26 +96,27 @@ fn Draft.any_tile(self, id: LotId, edit rng: Rng) -> Int {
 
 fn Draft.swap(edit self, a: Int, b: Int) {
   (first, second) = (@layout[a], @layout[b])
-  @put(a, second)
-  @put(b, first)
+  @replace_tile(a, second)
+  @replace_tile(b, first)
 }
 
-fn Draft.put(edit self, at: Int, id: LotId) {
+fn Draft.replace_tile(edit self, at: Int, id: LotId) {
   @changed.push((at, @layout[at]))
-  @set(at, id)
+  @write_tile(at, id)
 }
 
-fn Draft.set(edit self, at: Int, id: LotId) {
+// Keeps the tallies right, but leaves nothing for `undo`.
+fn Draft.write_tile(edit self, at: Int, id: LotId) {
   width = @job.room.tiles_per_row
   @tallies[@layout[at]].add(at / width, at % width, -1)
   @tallies[id].add(at / width, at % width, 1)
   @layout[at] = id
 }
 
-fn Draft.keep(edit self) { @changed.clear() }
+fn Draft.accept(edit self) { @changed.clear() }
 
 fn Draft.undo(edit self) {
-  while @changed.pop() is some((at, id)) { @set(at, id) }
+  while @changed.pop() is some((at, id)) { @write_tile(at, id) }
 }
 
 // A pinned tile can only go if its neighbors change too. So wherever the change has made a run or a
@@ -125,7 +127,7 @@ fn Draft.mend(edit self, edit rng: Rng) -> Bool {
     id = (@layout[at] + rng.between(1, @job.lots.size - 1)) % @job.lots.size
     laid = @tallies[id].laid
     if laid < @job.lots[id].usable(@job.keep) {
-      @put(at, id)
+      @replace_tile(at, id)
     } else if laid > 0 {
       @swap(at, @any_tile(id, edit rng))
     }
@@ -138,26 +140,16 @@ fn Draft.mend(edit self, edit rng: Rng) -> Bool {
 fn Draft.place_to_mend(self, edit rng: Rng) -> Int? {
   room = @job.room
   for (at, _) in @changed {
-    (row, column) = (at / room.tiles_per_row, at % room.tiles_per_row)
-    left = @alike_beside(at, -1, column)
-    right = @alike_beside(at, 1, room.tiles_per_row - 1 - column)
-    if left + right >= room.max_run { return at + rng.between(-left, right) }
+    run = run_through(room, @layout, at)
+    if run.length() > room.max_run { return at + rng.between(-run.before, run.after) }
 
-    above = @alike_beside(at, -room.tiles_per_row, row)
-    below = @alike_beside(at, room.tiles_per_row, room.rows - 1 - row)
-    if above + below >= @job.max_stack_of(@layout[at]) {
-      return at + rng.between(-above, below) * room.tiles_per_row
+    stack = stack_through(room, @layout, at)
+    if stack.length() > @job.max_stack_of(@layout[at]) {
+      return at + rng.between(-stack.before, stack.after) * room.tiles_per_row
     }
   }
 
   none
-}
-
-// How many tiles of its own lot follow a tile in one direction, of the `most` before the wall.
-fn Draft.alike_beside(self, at: Int, step: Int, most: Int) -> Int {
-  var alike = 0
-  while alike < most and @layout[at + (alike + 1) * step] == @layout[at] { alike += 1 }
-  alike
 }
 
 // Whether each lot keeps its share of the rows, and has the tiles that it's asked for.
