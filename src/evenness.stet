@@ -1,6 +1,7 @@
 // Whether a lot is spread evenly enough not to show as a band. No job is refused for that.
+import ./drift
 import ./job { Job, LotId, Room }
-import ./rules { rows_of, tiles_of }
+import ./rules { row_counts, tiles_of }
 
 pub spec fn is_even(room: Room, layout: [LotId], id: Int) -> Bool {
   laid = tiles_of(id, layout)
@@ -16,10 +17,6 @@ spec fn is_level(counts: [Int], laid: Int) -> Bool {
         <= (laid + 30) * counts.size
     }
   }
-}
-
-spec fn row_counts(room: Room, layout: [LotId], id: Int) -> List<Int> {
-  range_list(0, room.rows).map(row => tiles_of(id, rows_of(room, layout, row, row + 1)))
 }
 
 spec fn column_counts(room: Room, layout: [LotId], id: Int) -> List<Int> {
@@ -64,13 +61,13 @@ pub fn Tally.new(room: Room, layout: [LotId], id: LotId) -> Tally {
   claim result.by_row == row_counts(room, layout, id)
   claim result.by_column == column_counts(room, layout, id)
 
-  width = room.tiles_per_row
   Tally {
     laid: layout.count(tile => tile == id),
-    by_row: List.filled_by(room.rows, row => {
-      layout[row * width..(row + 1) * width].count(tile => tile == id)
-    }),
-    by_column: List.filled_by(width, column => count_in_column(room, layout, id, column)),
+    by_row: rules.count_by_row(room, layout, id),
+    by_column: List.filled_by(
+      room.tiles_per_row,
+      column => count_in_column(room, layout, id, column),
+    ),
   }
 }
 
@@ -104,60 +101,5 @@ fn overshoot(counts: [Int], laid: Int) -> Int {
   require laid >= 0
   claim result >= 0 and (result == 0) == is_level(counts, laid)
 
-  max(worst_run(counts, counts.size, laid) - (laid + 30) * counts.size / 10, 0)
-}
-
-// How far a run of counts, multiplied by `scale`, is above `due` for each count in it.
-spec fn surplus(counts: [Int], scale: Int, due: Int, start: Int, end: Int) -> Int {
-  (counts.slice(start, end) else []).sum() * scale - (end - start) * due
-}
-
-// The largest surplus or shortfall of any run. A run's is the difference between the running
-// surplus at its two ends.
-pub fn worst_run(counts: [Int], scale: Int, due: Int) -> Int {
-  claim every end in 0..=counts.size {
-    every start in 0..=end { surplus(counts, scale, due, start, end).abs() <= result }
-  }
-
-  claim any end in 0..=counts.size {
-    any start in 0..=end { surplus(counts, scale, due, start, end).abs() == result }
-  }
-
-  var running = 0, lowest = 0, highest = 0
-  spec var lowest_end = 0, highest_end = 0  // After how many counts each was reached.
-  for at, count in counts {
-    invariant running == surplus(counts, scale, due, 0, at)
-    invariant every end in 0..=at { lowest <= surplus(counts, scale, due, 0, end) <= highest }
-    invariant 0 <= lowest_end <= at and lowest == surplus(counts, scale, due, 0, lowest_end)
-    invariant 0 <= highest_end <= at and highest == surplus(counts, scale, due, 0, highest_end)
-
-    running += count * scale - due
-    spec lowest_end = if running < lowest { at + 1 } else { lowest_end }
-    spec highest_end = if running > highest { at + 1 } else { highest_end }
-    lowest = min(lowest, running)
-    highest = max(highest, running)
-  }
-
-  prove every end in 0..=counts.size {
-    every start in 0..=end {
-      surplus(counts, scale, due, start, end).abs() <= highest - lowest
-    }
-  } by {
-    surplus_of_run(counts, scale, due, start, end)
-  }
-
-  spec first = min(lowest_end, highest_end)
-  spec last = max(lowest_end, highest_end)
-  proof surplus_of_run(counts, scale, due, first, last)
-  prove surplus(counts, scale, due, first, last).abs() == highest - lowest
-
-  highest - lowest
-}
-
-proof fn surplus_of_run(counts: [Int], scale: Int, due: Int, start: Int, end: Int) {
-  require 0 <= start <= end <= counts.size
-  claim surplus(counts, scale, due, start, end)
-    == surplus(counts, scale, due, 0, end) - surplus(counts, scale, due, 0, start)
-
-  prove counts[..end] == counts[..start] + counts[start..end]
+  max(drift.worst_run(counts, counts.size, laid) - (laid + 30) * counts.size / 10, 0)
 }

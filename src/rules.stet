@@ -1,6 +1,7 @@
 // What makes a layout good, in the spec's words, and a quick check that's proved to agree.
 //
 // A layout lists the lot of each tile in the order of laying: row by row, from left to right.
+import ./drift
 import ./job { Job, Lot, LotId, Room }
 
 // Every place gets one tile from a lot of this job, and no lot gives more than its boxes hold.
@@ -75,6 +76,10 @@ pub spec fn rows_of(room: Room, layout: [LotId], start: Int, end: Int) -> [LotId
 }
 
 pub spec fn tiles_of(id: Int, tiles: [LotId]) -> Int { tiles.count(tile => tile == id) }
+
+pub spec fn row_counts(room: Room, layout: [LotId], id: Int) -> List<Int> {
+  range_list(0, room.rows).map(row => tiles_of(id, rows_of(room, layout, row, row + 1)))
+}
 
 pub spec fn is_blended(job: Job, layout: [LotId]) -> Bool {
   covers_floor(job, layout)
@@ -155,49 +160,45 @@ fn check_shares(job: Job, layout: [LotId]) -> Bool {
   true
 }
 
-// A run's excess is the difference between the running excess at its two ends. So every run is
-// within a box if the highest and the lowest running excess are.
 fn check_share(job: Job, layout: [LotId], id: LotId) -> Bool {
   require layout.size == job.room.area(), id < job.lots.size
   claim result == keeps_share(job, layout, id)
 
   lot = job.lots[id]
-  width = job.room.tiles_per_row
-  var laid = 0, lowest = 0, highest = 0
-  spec var lowest_end = 0, highest_end = 0  // After how many rows each was reached.
-  for row in 0..job.room.rows {
-    invariant laid == tiles_of(id, rows_of(job.room, layout, 0, row))
-    invariant every end in 0..=row {
-      lowest <= excess(job, lot, id, rows_of(job.room, layout, 0, end)) <= highest
-    }
-
-    invariant 0 <= lowest_end <= row and 0 <= highest_end <= row
-    invariant lowest == excess(job, lot, id, rows_of(job.room, layout, 0, lowest_end))
-    invariant highest == excess(job, lot, id, rows_of(job.room, layout, 0, highest_end))
-
-    laid += layout[row * width..(row + 1) * width].count(tile => tile == id)
-    running = laid * job.stock - (row + 1) * width * lot.tiles()
-    spec lowest_end = if running < lowest { row + 1 } else { lowest_end }
-    spec highest_end = if running > highest { row + 1 } else { highest_end }
-    lowest = min(lowest, running)
-    highest = max(highest, running)
-  }
-
+  by_row = count_by_row(job.room, layout, id)
   prove every end in 0..=job.room.rows {
     every start in 0..=end {
-      excess(job, lot, id, rows_of(job.room, layout, start, end)).abs() <= highest - lowest
+      excess(job, lot, id, rows_of(job.room, layout, start, end))
+        == drift.surplus(by_row, job.stock, job.room.tiles_per_row * lot.tiles(), start, end)
     }
   } by {
-    excess_of_run(job, lot, id, layout, start, end)
+    rows_add_up(job.room, layout, id, start, end)
   }
 
-  // The run between the two extremes is off by that whole difference.
-  spec first = min(lowest_end, highest_end)
-  spec last = max(lowest_end, highest_end)
-  proof excess_of_run(job, lot, id, layout, first, last)
-  prove excess(job, lot, id, rows_of(job.room, layout, first, last)).abs() == highest - lowest
+  is_within_a_box(job, lot, by_row)
+}
 
-  highest - lowest <= lot.tiles_per_box * job.stock
+// Whether a lot with these counts in its rows is within a box of its share of every run of them.
+pub fn is_within_a_box(job: Job, lot: Lot, by_row: [Int]) -> Bool {
+  drift.worst_run(by_row, job.stock, job.room.tiles_per_row * lot.tiles())
+    <= lot.tiles_per_box * job.stock
+}
+
+pub fn count_by_row(room: Room, layout: [LotId], id: LotId) -> List<Int> {
+  require layout.size == room.area()
+  claim result == row_counts(room, layout, id)
+
+  width = room.tiles_per_row
+  List.filled_by(room.rows, row => layout[row * width..(row + 1) * width].count(tile => tile == id))
+}
+
+proof fn rows_add_up(room: Room, layout: [LotId], id: Int, start: Int, end: Int) {
+  require layout.size == room.rows * room.tiles_per_row, 0 <= start <= end <= room.rows
+  claim row_counts(room, layout, id)[start..end].sum()
+    == tiles_of(id, rows_of(room, layout, start, end))
+  decreases end
+
+  if start < end { rows_add_up(room, layout, id, start, end - 1) }
 }
 
 // Whichever tile of a good floor cracks, its own lot has as many left as the setter asked to keep.
@@ -245,11 +246,4 @@ proof fn stack_is_counted(room: Room, layout: [LotId], last: Int, rows: Int) {
   decreases rows
 
   if rows > 1 { stack_is_counted(room, layout, last, rows - 1) }
-}
-
-pub proof fn excess_of_run(job: Job, lot: Lot, id: Int, layout: [LotId], start: Int, end: Int) {
-  require layout.size == job.room.rows * job.room.tiles_per_row, 0 <= start <= end <= job.room.rows
-  claim excess(job, lot, id, rows_of(job.room, layout, start, end))
-    == excess(job, lot, id, rows_of(job.room, layout, 0, end))
-      - excess(job, lot, id, rows_of(job.room, layout, 0, start))
 }

@@ -97,7 +97,7 @@ proof fn run_keeps_share(
     <= job.lots[id].tiles_per_box * job.stock
 
   spec lot = job.lots[id]
-  rules.excess_of_run(job, lot, id, layout, start, end)
+  excess_of_run(job, lot, id, layout, start, end)
   if start < end {
     spec last = end * width - 1
     prove start * width <= last < layout.size
@@ -109,6 +109,13 @@ proof fn run_keeps_share(
     row_range_is_exact(job, ranges, layout[..last], id, tiles_of(id, layout[..=last]))
     never_too_many(job, ranges, layout, id, start * width, last)
   }
+}
+
+proof fn excess_of_run(job: Job, lot: Lot, id: Int, layout: [LotId], start: Int, end: Int) {
+  require layout.size == job.room.rows * job.room.tiles_per_row, 0 <= start <= end <= job.room.rows
+  claim excess(job, lot, id, rows_of(job.room, layout, start, end))
+    == excess(job, lot, id, rows_of(job.room, layout, 0, end))
+      - excess(job, lot, id, rows_of(job.room, layout, 0, start))
 }
 
 // The lowest and the highest excess take in the end of every earlier row.

@@ -214,5 +214,5 @@ proof fn row_ends_are_near(job: Job, layout: [LotId], id: Int, a: Int, b: Int) {
       - excess(job, lot, id, rows_of(job.room, layout, 0, b))
   ).abs() <= lot.tiles_per_box * job.stock
 
-  rules.excess_of_run(job, lot, id, layout, min(a, b), max(a, b))
+  excess_of_run(job, lot, id, layout, min(a, b), max(a, b))
 }

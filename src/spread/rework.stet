@@ -154,11 +154,9 @@ fn Draft.place_to_mend(self, edit rng: Rng) -> Int? {
 
 // Whether each lot keeps its share of the rows, and has the tiles that it's asked for.
 fn Draft.keeps_counts(self) -> Bool {
-  room = @job.room
   for id, lot in @job.lots {
-    off_share =
-      evenness.worst_run(@tallies[id].by_row, @job.stock, room.tiles_per_row * lot.tiles())
-    if @tallies[id].laid > lot.usable(@job.keep) or off_share > lot.tiles_per_box * @job.stock {
+    tally = @tallies[id]
+    if tally.laid > lot.usable(@job.keep) or not rules.is_within_a_box(@job, lot, tally.by_row) {
       return false
     }
   }
