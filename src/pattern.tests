@@ -5,9 +5,9 @@ fn first_pattern(job: Job) -> Pattern {
 }
 
 fn colors(job: Job) -> Text {
-  pattern = first_pattern(job)
+  :checkerboard(board, _, _) = first_pattern(job).guide else panic("no lot may stack")
   places =
-    List.filled_by(job.room.area(), at => if pattern.color_of(at) is :dark { "#" } else { "." })
+    List.filled_by(job.room.area(), at => if board.color_of(at) is :dark { "#" } else { "." })
   places.chunks(job.room.tiles_per_row).map(row => row.join("")).join("/")
 }
 
@@ -17,15 +17,15 @@ test "the floor is a checkerboard, unless a lot needs more than that" {
 }
 
 test "spare tiles are left over in proportion, as far as the rules allow" {
-  expect first_pattern(job_of(10, 10, 2, [(5, 12), (3, 12), (2, 12)])).targets == [50, 30, 20]
-  expect first_pattern(job_of(10, 10, 2, [(7, 10), (3, 10), (2, 10)])).targets == [50, 30, 20]
+  expect first_pattern(job_of(10, 10, 2, [(5, 12), (3, 12), (2, 12)])).pace.targets == [50, 30, 20]
+  expect first_pattern(job_of(10, 10, 2, [(7, 10), (3, 10), (2, 10)])).pace.targets == [50, 30, 20]
 }
 
 test "every attempt's targets cover the floor, and are in range" {
   attempt = each(0..4)
   for job in small_jobs() {
     ranges = count_ranges.floor_ranges(job) else continue
-    targets = Pattern(job, ranges, attempt).targets
+    targets = Pattern(job, ranges, attempt).pace.targets
     expect targets.sum() == job.room.area()
     for id, range in ranges { expect range.least <= targets[id] <= range.most }
   }
