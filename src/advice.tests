@@ -1,9 +1,11 @@
-import ./helpers { any_good_layout, everyday_job, job_of, obeys_spec, small_jobs, with_limits }
+import ./helpers { job_of, keeping, plan_for, with_limits }
 import ./job { LotId }
+import ./model { any_good_layout, is_even_floor, is_over_half, obeys_spec }
+import ./samples { everyday_job, small_jobs }
 
 fn layout_with(job: Job, max_run: Int, max_stack: Int) -> List<LotId>? {
   changed = with_limits(job, max_run, max_stack)
-  planned = Plan(changed, search.usual_steps(changed)) catch _ { return none }
+  planned = plan_for(changed) catch _ { return none }
   expect obeys_spec(changed, planned.layout)
   planned.layout
 }
@@ -13,7 +15,7 @@ fn is_planned(job: Job, max_run: Int, max_stack: Int) -> Bool {
 }
 
 fn is_even(job: Job, max_run: Int, max_stack: Int) -> Bool {
-  layout_with(job, max_run, max_stack) is some(layout) and helpers.is_even_floor(job, layout)
+  layout_with(job, max_run, max_stack) is some(layout) and is_even_floor(job, layout)
 }
 
 // The advice has to work, and not with either of the raised limits one lower.
@@ -55,12 +57,11 @@ test "if the loosest limits give an uneven plan, the advice is just enough for a
 }
 
 test "a small job's advice agrees with trying every layout" {
-  for job in small_jobs() + small_jobs().filter_map(job => helpers.keeping(job, 1)) {
+  for job in small_jobs() + small_jobs().filter_map(job => keeping(job, 1)) {
     if any_good_layout(job) is not none { continue }
 
-    has_main_lot = helpers.is_over_half(job, 0)
-      or helpers.is_over_half(job, 1)
-      or (job.lots.size > 2 and helpers.is_over_half(job, 2))
+    has_main_lot =
+      is_over_half(job, 0) or is_over_half(job, 1) or (job.lots.size > 2 and is_over_half(job, 2))
     if has_main_lot and any_good_layout(with_limits(job, max_tiles, max_tiles)) is not none {
       expect_just_enough(
         job,

@@ -1,4 +1,6 @@
-import ./helpers { any_good_layout, job_of, job_with_layout, likely_job, small_jobs }
+import ./helpers { job_of }
+import ./model { any_good_layout }
+import ./samples { job_with_layout, likely_job, small_jobs, small_stacking_jobs }
 
 test "with no tile to spare, each lot has to be used up" {
   expect floor_ranges(job_of(10, 10, 2, [(4, 10), (3, 10), (3, 10)]))
@@ -33,7 +35,7 @@ test "a main lot that may stack is limited by its runs, and by its stacks" {
 }
 
 test "the ranges never rule out a good layout" {
-  for job in small_jobs() + helpers.small_stacking_jobs() {
+  for job in small_jobs() + small_stacking_jobs() {
     layout = any_good_layout(job)
     if floor_ranges(job) is some(ranges) {
       if layout is some(tiles) {

@@ -1,5 +1,6 @@
 import random
 import ./helpers { job_of, layout_of }
+import ./model { is_even_lot }
 
 // Whether lot B is even in a floor such as "AB/BA".
 fn is_b_even(picture: Str) -> Bool {
@@ -39,7 +40,7 @@ test "the check agrees with measuring every run of rows and of columns" {
       layout.push(if rng.chance(if is_in_corner { top } else { bottom }) { 1 } else { 0 })
     }
 
-    expect check(job.room, layout, 1) == helpers.is_even_lot(job, layout, 1)
+    expect check(job.room, layout, 1) == is_even_lot(job, layout, 1)
     if not check(job.room, layout, 1) { uneven += 1 }
   }
 

@@ -1,4 +1,5 @@
-import ./helpers { job_of, small_jobs }
+import ./helpers { job_of }
+import ./samples { small_jobs }
 
 fn first_pattern(job: Job) -> Pattern {
   Pattern(job, count_ranges.floor_ranges(job) else panic("the job is possible"), 0)

@@ -1,8 +1,11 @@
-import ./helpers {
-  column_counts, everyday_job, job_in_step_with_rows, job_of, likely_job, with_limits,
+import ./helpers { job_of, keeping, layout_of, plan_for, with_limits }
+import ./model {
+  any_good_layout, column_counts, is_even_across, is_even_floor, is_over_half, main_ratio,
+  obeys_spec,
 }
-
-fn plan_for(job: Job) -> Plan { Plan(job, search.usual_steps(job)) }
+import ./samples {
+  everyday_job, job_in_step_with_rows, likely_job, mid_sized_job, small_jobs, small_stacking_jobs,
+}
 
 // Acts out a plan as the setter and the helper would, with a pile of loose tiles for each lot.
 fn act_out(plan: Plan) {
@@ -64,7 +67,7 @@ test "any small job is planned, or has no good layout" (
 ) {
   lots = kinds.map(((boxes, size)) => (Int(boxes), Int(size)))
   job = job_of(rows, width, max_run, lots, max_stack) catch :too_few_tiles(_, _) { return }
-  if helpers.any_good_layout(job) is none {
+  if any_good_layout(job) is none {
     expect plan_for(job) fails :impossible
   } else {
     act_out(plan_for(job))
@@ -85,7 +88,7 @@ test "any small job that keeps tiles is planned, or has no good layout" (
     return
   }
 
-  if helpers.any_good_layout(job) is none {
+  if any_good_layout(job) is none {
     expect plan_for(job) fails :impossible
   } else {
     act_out(plan_for(job))
@@ -99,20 +102,8 @@ test "a lot with one tile to a row doesn't form a band down the room" {
   expect column_counts(plan.job, plan.layout, 2)[2..7].sum() <= 10
 }
 
-// In any run of columns, each lot's count is off an even part of its tiles by at most a tenth of
-// those tiles, and three more.
 fn expect_even_across(plan: Plan) {
-  width = plan.job.room.tiles_per_row
-  for id in 0..plan.job.lots.size {
-    counts = column_counts(plan.job, plan.layout, id)
-    tiles = counts.sum()
-    for end in 0..=width {
-      for start in 0..end {
-        even_part = F64(tiles * (end - start)) / F64(width)
-        expect (F64(counts[start..end].sum()) - even_part).abs() <= F64(tiles) / 10.0 + 3.0
-      }
-    }
-  }
+  for id in 0..plan.job.lots.size { expect is_even_across(plan.job, plan.layout, id) }
 }
 
 test "every lot is spread from one side of the room to the other" {
@@ -129,7 +120,7 @@ test "so is a lot whose share is a whole number of tiles in each row" {
 fn has_diagonal(plan: Plan) -> Bool {
   width = plan.job.room.tiles_per_row
   for at, id in plan.layout {
-    if helpers.is_over_half(plan.job, id) { continue }
+    if is_over_half(plan.job, id) { continue }
     for across in [-1, 1] {
       is_line = [1, 2, 3, 4].all(step => plan.layout.get(at + step * (width + across)) == id)
       if is_line and 0 <= at % width + 4 * across < width { return true }
@@ -142,10 +133,10 @@ fn has_diagonal(plan: Plan) -> Bool {
 test "loose limits don't let a top-up gather, or draw a diagonal line" {
   for seed in 0..500 {
     tight = everyday_job(seed)
-    ratio = helpers.main_ratio(tight)
+    ratio = main_ratio(tight)
     for limit in [2 * ratio, job.max_tiles] {
       plan = plan_for(with_limits(tight, limit, limit))
-      expect helpers.obeys_spec(plan.job, plan.layout)
+      expect obeys_spec(plan.job, plan.layout)
       expect_even_across(plan)
       expect ratio < 4 or not has_diagonal(plan)
     }
@@ -164,7 +155,7 @@ test "a small lot is evened out even if its tiles can't move within their rows" 
   expect_even_across(plan_for(job_of(28, 20, 2, [(91, 4), (54, 4), (4, 4)], max_stack: 2)))
 }
 
-fn is_even(plan: Plan) -> Bool { helpers.is_even_floor(plan.job, plan.layout) }
+fn is_even(plan: Plan) -> Bool { is_even_floor(plan.job, plan.layout) }
 
 test "a small lot isn't laid in a few rows" {
   wanted = each(
@@ -192,7 +183,7 @@ fn count_even(jobs: [Job]) -> (Int, Int) {
   var planned = 0, even = 0
   for wanted in jobs {
     plan = plan_for(wanted) catch _ { continue }
-    expect helpers.obeys_spec(wanted, plan.layout)
+    expect obeys_spec(wanted, plan.layout)
     expect plan.uneven_lots.is_empty() == is_even(plan)
     planned += 1
     if is_even(plan) { even += 1 }
@@ -207,8 +198,8 @@ test "99 in 100 everyday plans with a main lot are even, at the ratio or looser"
   var jobs = List<Job>()
   for seed in 0..200 {
     everyday = everyday_job(seed, is_near_half)
-    limit = times_ratio * helpers.main_ratio(everyday)
-    jobs.push(helpers.keeping(with_limits(everyday, limit, limit), keep) else continue)
+    limit = times_ratio * main_ratio(everyday)
+    jobs.push(keeping(with_limits(everyday, limit, limit), keep) else continue)
   }
 
   (planned, even) = count_even(jobs)
@@ -217,7 +208,7 @@ test "99 in 100 everyday plans with a main lot are even, at the ratio or looser"
 
 test "95 in 100 mid-sized plans with two large lots are even, at the ratio" {
   set_time_limit(300s)
-  (planned, even) = count_even(List.filled_by(60, seed => helpers.mid_sized_job(seed)))
+  (planned, even) = count_even(List.filled_by(60, seed => mid_sized_job(seed)))
   expect planned > 30 and 100 * even >= 95 * planned
 }
 
@@ -226,11 +217,11 @@ test "keeping two of each lot rarely costs an everyday job its plan, or its look
   var enough = 0, planned = 0
   for seed in 0..300 {
     everyday = everyday_job(seed, is_near_half, has_main_lot)
-    wanted = helpers.keeping(with_limits(everyday, job.max_tiles, job.max_tiles), 2) else continue
+    wanted = keeping(with_limits(everyday, job.max_tiles, job.max_tiles), 2) else continue
     enough += 1
     plan = plan_for(wanted) catch _ { continue }
     planned += 1
-    expect helpers.obeys_spec(wanted, plan.layout)
+    expect obeys_spec(wanted, plan.layout)
     act_out(plan)
     expect_even_across(plan)
   }
@@ -270,16 +261,16 @@ fn checksum(jobs: [Job]) -> Int {
 // A setter can print a lost plan again, so these mustn't change by accident.
 test "plans in which no lot may stack stay as they were" {
   expect checksum(List.filled_by(500, seed => likely_job(seed))) == 889_132_497
-  expect checksum(helpers.small_jobs()) == 659_738_070
+  expect checksum(small_jobs()) == 659_738_070
 }
 
 test "so do plans in which the main lot may stack" {
   expect checksum(List.filled_by(200, seed => everyday_job(seed))) == 607_656_446
-  expect checksum(helpers.small_stacking_jobs()) == 731_573_446
+  expect checksum(small_stacking_jobs()) == 731_573_446
 }
 
 test "a floor with no main lot is laid as it was, tile for tile" {
-  expect plan_for(job_of(8, 11, 2, [(4, 10), (4, 8), (3, 8)])).layout == helpers.layout_of(
+  expect plan_for(job_of(8, 11, 2, [(4, 10), (4, 8), (3, 8)])).layout == layout_of(
     "ABACABCBABC/CABACABABAB/ABACACABCCA/BABACABABAC/"
       + "CBABABCBACA/BACABCBACAB/ACABABACABA/CABCBACABAB"
   )
@@ -287,7 +278,7 @@ test "a floor with no main lot is laid as it was, tile for tile" {
 
 test "a floor whose tiles move between rows is laid as it was, tile for tile" {
   wanted = job_of(19, 8, 16, [(16, 10), (1, 10)], max_stack: 16, keep: 2)
-  expect plan_for(wanted).layout == helpers.layout_of(
+  expect plan_for(wanted).layout == layout_of(
     "AAAAAAAA/AAAAAAAA/AAAAAAAA/AAAAAAAA/BAAAAAAA/AAAAAAAA/AABAAAAA/AAAAAAAB/AAAAAAAA/ABAAAAAA/"
       + "AAAAAAAA/AAAAAAAA/AAAAAAAA/AAAAABAA/AAAAAAAA/AAAAAAAA/AAABBABA/AAAAAAAA/AAAAAAAA"
   )
@@ -295,7 +286,7 @@ test "a floor whose tiles move between rows is laid as it was, tile for tile" {
 
 test "a floor that falls back on its ratio is laid as it was, tile for tile" {
   wanted = job_of(25, 25, 4, [(4, 4), (75, 4), (3, 4), (90, 4)], max_stack: 4, keep: 3)
-  expect plan_for(wanted).layout == helpers.layout_of(
+  expect plan_for(wanted).layout == layout_of(
     "DBDBDBDBDBDDDBDBABDBDBDBD/BDBDBDBDBDBDBDBDBDBDBDCDB/DBDBDDDBDBDBDBDBDBDBCBDBD/"
       + "BDCDDDBDBDBABDBDBDBDBDBDB/DBDBDBDDDBDBABDBDBDBDBDBD/BDBDBDBDDDBDBDBDBDBCBDBDB/"
       + "DDDBDBDBDBDBDBDBDBABDBDBD/DDBDBABDCDBDBDBDBDBDBDBDD/DBDBDBDBDBDBDBDBDBDBDBDDB/"

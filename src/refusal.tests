@@ -1,9 +1,10 @@
-import ./helpers { job_of }
-import ./plan { Plan }
+import ./helpers { job_of, keeping, layout_of, plan_for, with_limits }
+import ./model { obeys_spec }
+import ./samples { everyday_job, small_keeping_jobs }
 
 // What the setter is told, if the job gets no plan.
 fn refusal_of(wanted: Job) -> Text? {
-  _ = Plan(wanted, search.usual_steps(wanted)) catch e { return Refusal(wanted, e).message() }
+  _ = plan_for(wanted) catch e { return Refusal(wanted, e).message() }
   none
 }
 
@@ -15,13 +16,13 @@ test "giving up isn't worded as a certainty" {
 
 test "a lot isn't called too large for a job that has a plan" {
   job = job_of(15, 17, 1, [(142, 1), (39, 1), (23, 1), (30, 1), (13, 1), (36, 1)])
-  layout = helpers.layout_of(
+  layout = layout_of(
     "BADADABACAEABAFAF/ADADABACAFAFAEABA/CAFABAFADADABACAF/ABAEAFADABACAFABA/BADABACAFAEACADAF/"
       + "AFACADADAFABABAEA/FACABABADADAEABAF/AFABADACADAFACABA/EABADACAFAFAFADAB/ABAFACADABABAEAFA/"
       + "BACABACAEADAFADAF/ADABADAFACAEABAFA/BAFABABACADADAFAC/ACAFAFADADABABAEA/FAEACABABABAFADAF"
   )
 
-  expect layout.size == job.room.area() and helpers.obeys_spec(job, layout)
+  expect layout.size == job.room.area() and obeys_spec(job, layout)
   expect Refusal(job, :gave_up).message()
     == "the search gave up without a plan, though there may be one. Lot A holds 142 of the 283 "
       + "tiles, so it may help to swap some of its boxes for other lots. "
@@ -41,10 +42,10 @@ const keep_fewer_for_limits =
 
 test "a refusal with no limits speaks of --keep just if dropping it gets a plan or limits" {
   set_time_limit(120s)
-  var jobs = helpers.small_keeping_jobs(), for_limits = 0
+  var jobs = small_keeping_jobs(), for_limits = 0
   for seed in 0..80 {
-    tight = helpers.with_limits(helpers.everyday_job(seed), 2, 1)
-    jobs.push(helpers.keeping(tight, 12) else continue)
+    tight = with_limits(everyday_job(seed), 2, 1)
+    jobs.push(keeping(tight, 12) else continue)
   }
 
   for kept in jobs {

@@ -1,8 +1,7 @@
-import ./helpers { job_of, layout_of, likely_job, obeys_spec }
+import ./helpers { job_of, layout_of, plan_for }
 import ./job { Job }
-import ./search
-
-fn plan_for(job: Job) -> Plan { Plan(job, search.usual_steps(job)) }
+import ./model { obeys_spec }
+import ./samples { likely_job }
 
 // Follows the printed text alone, as the setter and the helper would.
 fn follow(job: Job, printed: Str) {

@@ -1,5 +1,7 @@
 import random
-import ./helpers { job_of, layout_of, likely_job, obeys_spec }
+import ./helpers { job_of, layout_of }
+import ./model { obeys_spec }
+import ./samples { likely_job }
 import ./search
 
 test "the floor has to be covered, from the lots at hand" {

@@ -1,4 +1,8 @@
-import ./helpers { any_good_layout, job_of, job_with_layout, likely_job, obeys_spec, small_jobs }
+import ./helpers { job_of, with_limits }
+import ./model { any_good_layout, obeys_spec }
+import ./samples {
+  everyday_job, job_with_layout, likely_job, small_jobs, small_keeping_jobs, small_stacking_jobs,
+}
 
 fn search(job: Job) -> Outcome { find_layout(job, usual_steps(job)) }
 
@@ -7,7 +11,7 @@ fn is_solved(job: Job) -> Bool {
 }
 
 test "a small job gets a layout just if trying them all finds one" {
-  for job in small_jobs() + helpers.small_stacking_jobs() + helpers.small_keeping_jobs() {
+  for job in small_jobs() + small_stacking_jobs() + small_keeping_jobs() {
     if any_good_layout(job) is none {
       expect search(job) is :impossible
     } else {
@@ -28,7 +32,7 @@ test "a job that's made to fit a crowded floor gets a layout" {
 }
 
 test "an everyday job gets a layout when both limits are its main lot's ratio to the rest" {
-  for seed in 0..1000 { expect is_solved(helpers.everyday_job(seed)) }
+  for seed in 0..1000 { expect is_solved(everyday_job(seed)) }
 }
 
 test "letting the main lot stack doesn't lose a layout" {
@@ -36,7 +40,7 @@ test "letting the main lot stack doesn't lose a layout" {
     job = likely_job(seed)
     if job.main_lot() is none or search(job) is not :found(_) { continue }
     for max_stack in [2, 30] {
-      expect is_solved(helpers.with_limits(job, job.room.max_run, max_stack))
+      expect is_solved(with_limits(job, job.room.max_run, max_stack))
     }
   }
 }
@@ -57,8 +61,8 @@ test "looser limits don't lose a layout that's found at the ratio" {
 // Without that, it would get neither a plan nor advice.
 test "an everyday job gets a layout with the loosest limits" {
   for seed in 0..1000 {
-    everyday = helpers.everyday_job(seed, is_near_half: seed % 4 > 0)
-    expect is_solved(helpers.with_limits(everyday, job.max_tiles, job.max_tiles))
+    everyday = everyday_job(seed, is_near_half: seed % 4 > 0)
+    expect is_solved(with_limits(everyday, job.max_tiles, job.max_tiles))
   }
 }
 
