@@ -37,7 +37,7 @@ test "an everyday job gets a plan, or the limits that are just enough for an eve
   }
 }
 
-test "so does one that's given one limit as loose as can be" {
+test "a job with one limit as loose as can be gets a plan, or just enough for an even one" {
   set_time_limit(120s)
   for seed in 0..20 {
     (run, stack) = if seed % 2 == 0 { (2, max_tiles) } else { (max_tiles, 1) }

@@ -36,3 +36,28 @@ pub fn layout_of(picture: Str) -> List<LotId> {
 }
 
 pub fn plan_for(job: Job) -> Plan { Plan(job, search.usual_steps(job)) }
+
+// Acts out a plan as the setter and the helper would, with a pile of loose tiles for each lot.
+pub fn act_out(plan: Plan) {
+  var piles = List.filled(plan.job.lots.size, 0), next = 0
+  for place, id in plan.layout {
+    while plan.sequence.get(next) is some(pull) and pull.place == place {
+      expect piles[pull.lot] == 0  // A box isn't opened before the last one is empty.
+      expect pull.lot == id
+      piles[pull.lot] += plan.job.lots[pull.lot].tiles_per_box
+      next += 1
+    }
+
+    expect piles[id] > 0
+    piles[id] -= 1
+  }
+
+  expect plan.sequence[next..].all(pull => pull.place == plan.layout.size)
+  for id, lot in plan.job.lots {
+    boxes = plan.sequence.filter(pull => pull.lot == id).map(pull => pull.box)
+    expect boxes == List.filled_by(lot.boxes, at => at + 1)
+
+    spares = plan.sequence[next..].count(pull => pull.lot == id)
+    expect piles[id] + spares * lot.tiles_per_box >= min(plan.job.keep, lot.tiles())
+  }
+}

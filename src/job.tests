@@ -33,7 +33,7 @@ test "the boxes have to cover the room" {
   expect job_with([]) fails :too_few_tiles(20, 0)
 }
 
-test "so do the tiles that aren't kept" {
+test "the tiles that aren't kept have to cover the room" {
   expect job_with(["A:1x12", "B:2x6"], keep: 2).stock == 24
   expect job_with(["A:1x12", "B:2x6"], keep: 3) fails :too_few_left(20, 18, 3)
   expect job_with(["A:1x12", "B:2x6"], keep: max_tiles) fails :too_few_left(20, 0, _)
