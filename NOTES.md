@@ -32,12 +32,13 @@ None.
 - Where the main lot may stack, a lot with at most a quarter of the tiles is kept from drawing
   diagonal lines, as far as the limits allow.
 - A job with no main lot, or with only one lot, has no ratio.
+- Warnings come in the order that the lots were given, before the sequence is copied.
+- Each lot's boxes are numbered from 1, in the order that they're pulled.
 - Where several pairs of limits could be suggested, both limits are raised together, and then each is
   lowered again.
 - If the boxes don't cover the room, the message says so, whatever is kept.
 - Saying that a job gets a plan without `--keep` comes before saying that looser limits would get one
   without it.
-- Warnings are written before the sequence is copied.
 - Boxes that the floor doesn't need come last in the sequence, marked as spares.
 - A lot's name is one word of visible characters. Two lots can't have names that differ only in case.
 - A name can't hold something like `:4x10`, so that `A:4x10,B:3x10` isn't taken for one lot.
